@@ -1,6 +1,7 @@
 // The C side of tables.stet, which only converts to and from ttlib's types.
 // files: ttlib
-// cc: -Ittlib ttlib/load.c
+// cc: -Ittlib ttlib/load.c ttlib/interpolate.c
+#include <stdlib.h>
 #include "stet.h"
 #include "ttlib.h"
 
@@ -24,4 +25,32 @@ static Contents tables_TableSet_contents(TableSet *self) {
     });
   }
   return contents;
+}
+
+static TravelTime to_travel_time(const tt_result *found) {
+  const double *corners = found->corners;
+  return (TravelTime){
+    .seconds = found->time,
+    .distance_slope = found->dtdx,
+    .depth_slope = found->dtdz,
+    .cell = {
+      .near = found->x[0], .far = found->x[1], .top = found->z[0], .bottom = found->z[1],
+      .corners = {{corners[0], corners[1], corners[2], corners[3]}},
+    },
+  };
+}
+
+static Reply tables_TableSet_interpolate(TableSet *self, QueryList queries) {
+  const tt_set *set = (const tt_set *)self;
+  TravelTimeOrNone *times = stet_allocate(queries.size * sizeof *times);
+  for (size_t i = 0; i < queries.size; i++) {
+    Query query = queries.data[i];
+    if ((size_t)query.table >= set->count) abort();
+
+    tt_result found;
+    if (tt_interpolate(&set->tables[query.table], query.distance, query.depth, &found)) {
+      times[i] = (TravelTimeOrNone){.is_some = true, .value = to_travel_time(&found)};
+    }
+  }
+  return (Reply){.times = {times, queries.size}, .checksum = set->checksum};
 }

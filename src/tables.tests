@@ -1,4 +1,6 @@
 // These tests call the real C library.
+import sim
+import tasks
 
 test "loads a table for each phase" {
   grids = TableSet.load(grants.readable("testdata/half_space")).contents().grids
@@ -32,4 +34,78 @@ test "a table is refused if its rows can't be matched with its nodes" {
   expect refusal(grants.readable("testdata/refused/extra_row"))
     == "P.tt: there are more rows than distances"
   expect refusal(grants.readable("testdata/refused/no_tables")) == "there are no .tt files"
+}
+
+fn time_at(tables: TableSet, distance: F64, depth: F64) -> TravelTime? {
+  tables.interpolate([Query { table: 0, distance, depth }]).times[0]
+}
+
+test "interpolates between a cell's four corners" {
+  tables = TableSet.load(grants.readable("testdata/damaged"))
+  expect time_at(tables, 2.5, 7.5) == TravelTime {
+    seconds: 2.0,
+    distance_slope: 0.2,
+    depth_slope: 0.2,
+    cell: Cell { near: 0.0, far: 10.0, top: 5.0, bottom: 10.0, corners: [1.0, 2.0, 3.0, 4.0] },
+  }
+}
+
+test "the grid's edges are inside it, and nothing beyond them is" {
+  tables = TableSet.load(grants.readable("testdata/half_space"))
+  expect time_at(tables, 0.0, 0.0)?.seconds == 0.0
+  expect time_at(tables, 200.0, 40.0)?.seconds == 33.993
+
+  beyond = each(-1e-9, 200.000001, F64.infinity(), F64.infinity() * 0.0)
+  expect time_at(tables, beyond, 10.0) is none
+  expect time_at(tables, 10.0, beyond) is none
+  expect time_at(tables, 10.0, 40.000001) is none
+}
+
+// Tenths of a kilometer, which often land on a node.
+type Distance = Int where 0 <= it <= 2000
+type Depth = Int where 0 <= it <= 400
+
+test "agrees with a plain search and weighted corners" (tenths: Distance, depth_tenths: Depth) {
+  tables = TableSet.load(grants.readable("testdata/half_space"))
+  grid = tables.contents().grids[0]
+  (distance, depth) = (F64(tenths) / 10.0, F64(depth_tenths) / 10.0)
+  i = grid.distances.find_last_where(node => node <= distance and node < 200.0) else panic("inside")
+  j = grid.depths.find_last_where(node => node <= depth and node < 40.0) else panic("inside")
+  (near, far) = (grid.distances[i], grid.distances[i + 1])
+  (top, bottom) = (grid.depths[j], grid.depths[j + 1])
+
+  var weighted = 0.0
+  for (x, x_weight) in [(near, far - distance), (far, distance - near)] {
+    for (z, z_weight) in [(top, bottom - depth), (bottom, depth - top)] {
+      weighted += x_weight * z_weight * (x * x + z * z).sqrt() / 6.0
+    }
+  }
+
+  time = time_at(tables, distance, depth) else panic("it's inside the grid")
+  expect (time.cell.near, time.cell.far, time.cell.top, time.cell.bottom)
+    == (near, far, top, bottom)
+
+  // The file rounds.
+  expect (time.seconds - weighted / (far - near) / (bottom - top)).abs() <= 0.0005
+}
+
+test "a time from a cell with a negative corner never gets through" {
+  sim.allow_panics(1)
+  tables = TableSet.load(grants.readable("testdata/damaged"))
+  expect tasks.isolated(() => time_at(tables, 11.0, 6.0)) fails tasks.StopReport {
+    reason: :panic,
+    ..,
+  }
+}
+
+test "a time isn't sound outside its cell, or outside its corners' range" {
+  cell = Cell { near: 0.0, far: 10.0, top: 5.0, bottom: 10.0, corners: [1.0, 2.0, 3.0, 4.0] }
+  time = TravelTime { seconds: 2.0, distance_slope: 0.2, depth_slope: 0.2, cell }
+  query = Query { table: 0, distance: 2.5, depth: 7.5 }
+  expect time.is_sound_for(query)
+  expect not time.is_sound_for(Query { ..query, distance: each(-0.1, 10.1) })
+  expect not time.is_sound_for(Query { ..query, depth: each(4.9, 10.1) })
+  expect not TravelTime { ..time, seconds: each(0.9, 4.1, F64.infinity() * 0.0) }.is_sound_for(
+    query
+  )
 }

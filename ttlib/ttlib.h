@@ -11,6 +11,11 @@
  *     0.000 0.833
  *     1.667 1.863
  *     3.333 3.436
+ *
+ * BUGS: tt_open checks the nodes and counts the rows, but accepts whatever is
+ * in a row. If a row isn't one finite number for each depth, tt_interpolate
+ * aborts the process on any query whose cell touches that row. Negative times
+ * are interpolated like any others.
  */
 #ifndef TTLIB_H
 #define TTLIB_H
@@ -35,9 +40,23 @@ typedef struct {
   uint64_t checksum; /* of the names and contents of the files */
 } tt_set;
 
+typedef struct {
+  double time;
+  double dtdx, dtdz;  /* the time's slopes by distance and by depth */
+  double x[2], z[2];  /* the nodes of the cell that was used */
+  double corners[4];  /* its times at x0 z0, x0 z1, x1 z0 and x1 z1 */
+} tt_result;
+
 /* Loads every table in a folder. On failure, returns NULL and fills `error`. */
 tt_set *tt_open(const char *folder, char *error, size_t error_size);
 
 void tt_close(tt_set *set);
+
+/*
+ * Interpolates bilinearly and returns 1, or returns 0 if the query is outside
+ * the grid. A query on a node uses the cell that begins there, unless that's
+ * the last node. Any number of threads may call this at once.
+ */
+int tt_interpolate(const tt_table *table, double distance, double depth, tt_result *result);
 
 #endif
