@@ -1,0 +1,42 @@
+// A real crash of the library fails any test, so this wraps it and panics in its place, which looks
+// the same to a caller. test/ has the real crashes.
+import ./tables { Query, Reply, TableSet, Tables }
+
+// A panic while a shared value is being edited would end the test, so the count has its own port.
+pub port CallLog {
+  next_call() -> Int
+  add_answered(queries: [Query])
+}
+
+pub shared type Calls { pub count: Int = 0, pub answered: List<Query> = [] }
+
+pub Calls is CallLog {
+  fn next_call(edit self) -> Int {
+    @count += 1
+    @count - 1
+  }
+
+  fn add_answered(edit self, queries: [Query]) { @answered.extend(queries) }
+}
+
+pub data CrashingLibrary {
+  crashing_calls: List<Int> = [],  // These count from 0.
+  malformed_row: F64? = none,      // The distance of a row in the first table.
+}
+
+pub CrashingLibrary is Tables {
+  forward load, contents
+
+  fn interpolate(self, table_set: TableSet, queries: [Query]) -> Reply {
+    if @crashing_calls.has(CallLog.next_call()) { panic("the library was killed") }
+    reply = table_set.interpolate(queries)
+    for at, query in queries {
+      if query.table == 0 and reply.times[at] is some(time) and @malformed_row is some(row) {
+        if time.cell.near == row or time.cell.far == row { panic("the row is malformed") }
+      }
+    }
+
+    CallLog.add_answered(queries)
+    reply
+  }
+}

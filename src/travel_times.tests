@@ -1,0 +1,93 @@
+import sim
+import ./fake_library { CallLog, Calls, CrashingLibrary }
+import ./tables { Tables }
+
+with CallLog = Calls {}
+
+fn half_space() -> TravelTimes { TravelTimes.load(grants.readable("testdata/half_space")) }
+
+fn p_at(distance: F64, depth: F64 = 0.0) -> Query { Query { table: 0, distance, depth } }
+
+fn shown(lookups: [Lookup]) -> Text {
+  lookups
+    .map(lookup => match lookup {
+      :found(time) => "{time.seconds}"
+      :outside_grid => "outside"
+      :failed(fault) => "{fault.name}"
+    })
+    .join(" ")
+}
+
+test "answers each query in its place" {
+  var times = half_space()
+  s_table = times.table_for("S") else panic("there's a table for S")
+  queries = [p_at(201.0), p_at(60.0), p_at(60.0, -0.1), Query { ..p_at(70.0), table: s_table }]
+  expect shown(times.look_up(queries)) == "outside 10 outside 20"
+  expect times.table_for("PKP") is none
+}
+
+test "a crash that doesn't come again costs nothing" {
+  sim.allow_panics(3)
+  var times = half_space()
+
+  // The calls are the batch, a reload, the first query alone, and so on.
+  with Tables = CrashingLibrary { crashing_calls: each([0], [0, 1], [0, 2], [0, 2, 5]) } {
+    expect shown(times.look_up([p_at(30.0), p_at(60.0)])) == "5 10"
+  }
+
+  expect times.damage_report().is_empty()
+}
+
+test "a malformed row costs only the queries beside it, and isn't tried again" {
+  sim.allow_panics(3)
+  var times = half_space()
+  with Tables = CrashingLibrary { malformed_row: 40.0 } {
+    expect shown(times.look_up([p_at(60.0), p_at(45.0), p_at(46.0), p_at(120.0)]))
+      == "10 crash crash 20"
+    expect shown(times.look_up([p_at(41.0, 35.0), p_at(60.0)])) == "crash 10"
+  }
+
+  expect times.damage_report().join("\n") == "the library crashes on P from 40 to 50 km"
+}
+
+test "a negative time costs only the cells around it" {
+  sim.allow_panics(3)
+  var times = TravelTimes.load(grants.readable("testdata/damaged"))
+  for _ in 0..2 {
+    expect shown(times.look_up([p_at(15.0, 9.0), p_at(15.0, 0.0)])) == "wrong_answer 3"
+  }
+
+  expect times.damage_report().join("\n")
+    == "the library gives impossible times for P from 10 to 20 km, at depths of 5 to 10 km"
+}
+
+test "an answer has to come from the grid's own cell" {
+  var times = half_space()
+  [:found(time)] = times.look_up([p_at(45.0, 7.0)]) else panic("it's inside the grid")
+  cell = each(
+    tables.Cell { ..time.cell, near: 30.0 },
+    tables.Cell { ..time.cell, far: 60.0 },
+    tables.Cell { ..time.cell, top: 0.0 },
+    tables.Cell { ..time.cell, bottom: 15.0 },
+  )
+  Tables.interpolate.answer_next(Reply {
+    times: [TravelTime { ..time, cell }, none],
+    checksum: times.checksum,
+  })
+
+  expect shown(times.look_up([p_at(45.0, 7.0), p_at(60.0)])) == "wrong_answer wrong_answer"
+}
+
+test "times from other tables are refused" {
+  var times = half_space()
+  Tables.interpolate.answer_next(Reply { times: [none], checksum: times.checksum +% 1 })
+  expect times.look_up([p_at(60.0)]) fails TablesLost.changed
+}
+
+test "a library that can't be started again isn't taken for a malformed row" {
+  sim.allow_panics(3)
+  var times = half_space()
+  with Tables = CrashingLibrary { crashing_calls: [0, 1, 2] } {
+    expect times.look_up([p_at(60.0)]) fails TablesLost.not_reloaded
+  }
+}
