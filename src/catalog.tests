@@ -1,0 +1,90 @@
+import ./earth { Place }
+
+const sample = """
+  # Two events.
+  event a 2026-03-01T04:05:06.5Z 35.10 -117.50 8.0  M3.1 # felt
+    pick CLC P 2026-03-01T04:05:09.25Z
+    pick CLC S 2026-03-01T04:05:11Z emergent
+
+  event b 2026-03-02T00:00:00Z 36 -118 -0.5
+
+  """
+
+fn moment(text: Str) -> Moment { time.parse(text) else panic("that's a time") }
+
+fn moved() -> Hypocenter {
+  place = Place { latitude: 35.12345, longitude: -117.0 }
+  Hypocenter { place, depth: 7.25, origin: moment("2026-03-01T04:05:05.999Z") }
+}
+
+test "reads each event with its picks" {
+  [first, second] = Catalog.read(sample).events else panic("there are two events")
+  expect first.hypocenter == Hypocenter {
+    place: Place { latitude: 35.1, longitude: -117.5 },
+    depth: 8.0,
+    origin: moment("2026-03-01T04:05:06.5Z"),
+  }
+
+  expect first.picks.size == 2
+  expect first.picks[1] == Pick { station: "CLC", phase: "S", time: moment("2026-03-01T04:05:11Z") }
+  expect second.id == "b" and second.hypocenter.depth == -0.5 and second.picks.is_empty()
+}
+
+test "a revision changes nothing but the locations of the events that moved" {
+  text = sample.replace("\n", each("\n", "\r\n"))
+  catalog = Catalog.read(text)
+  expect catalog.revised_lines([none, none]).join("\n") == text
+  expect catalog.revised_lines([none, moved()]).join("\n") == text.replace(
+    "2026-03-02T00:00:00Z 36 -118 -0.5",
+    "2026-03-01T04:05:05.999Z 35.12345 -117 7.25",
+  )
+  expect catalog.revised_lines([moved(), none])[1].trim()
+    == "event a 2026-03-01T04:05:05.999Z 35.12345 -117 7.25  M3.1 # felt"
+}
+
+type Degrees = F64 where -90.0 <= it <= 90.0
+
+test "a revised location reads back exactly" (latitude: Degrees, longitude: Degrees, meters: i32) {
+  hypocenter = Hypocenter {
+    ..moved(),
+    place: Place { latitude, longitude },
+    depth: F64(meters) / 1000.0,
+  }
+
+  revised = Catalog.read(sample).revised_lines([hypocenter, none]).join("\n")
+  expect Catalog.read(revised).events[0].hypocenter == hypocenter
+}
+
+fn problem_after_event(line: Str) -> Problem? {
+  _ = Catalog.read("event a 2026-03-01T04:05:06Z 35 -117 8\n{line}") catch bad {
+    expect bad.number == 2
+    return bad.problem
+  }
+
+  none
+}
+
+test problem_after_event {
+  "event a 2026-03-01T04:05:06Z 35 -117 8"   => :repeated_event
+  "event b 2026-03-01T04:05:06Z 35 -117"     => :not_an_event
+  "event b 2026-02-30T04:05:06Z 35 -117 8"   => :bad_time
+  "event b 2026-03-01T04:05:06Z 95 -117 8"   => :bad_latitude
+  "event b 2026-03-01T04:05:06Z 35 -117 inf" => :bad_depth
+  "pick CLC P"                               => :not_a_pick
+  "pick CLC P 3.25"                          => :bad_time
+  "CLC P 2026-03-01T04:05:09Z"               => :unknown_line
+}
+
+expect Catalog.read("pick CLC P 2026-03-01T04:05:09Z") fails BadLine {
+  number: 1,
+  problem: :pick_first,
+}
+
+test "a damaged catalog is refused, or can be revised and read again" (position: u16, byte: u8) {
+  var bytes = copy sample.bytes
+  bytes[Int(position) % bytes.size] = byte
+  catalog = Catalog.read(bytes.utf8_lossy()) catch _ { return }
+  moves: List<Hypocenter?> = catalog.events.map(_ => some(moved()))
+  revised = Catalog.read(catalog.revised_lines(moves).join("\n"))
+  expect revised.events == catalog.events.map(event => Event { ..event, hypocenter: moved() })
+}

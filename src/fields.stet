@@ -1,0 +1,33 @@
+// What the catalog and the station list have in common: lines of words, with comments after a #.
+import ./earth { Place }
+
+pub table Problem  | message: Str {
+  not_a_station    | "expected CODE LATITUDE LONGITUDE"
+  not_an_event     | "expected event ID TIME LATITUDE LONGITUDE DEPTH"
+  not_a_pick       | "expected pick STATION PHASE TIME"
+  unknown_line     | "expected a line that begins with event or pick"
+  pick_first       | "a pick has to come after its event"
+  repeated_station | "an earlier station has the same code"
+  repeated_event   | "an earlier event has the same ID"
+  bad_latitude     | "expected a latitude from -90 to 90"
+  bad_longitude    | "expected a longitude from -180 to 360"
+  bad_depth        | "expected a depth in kilometers"
+  bad_time         | "expected a time such as 2026-03-01T04:05:06.789Z"
+}
+
+pub data BadLine { number: Int, problem: Problem }
+
+// Splits at each LF, so that joining the lines gives the text back, apart from a byte-order mark.
+pub fn lines(text: Str) -> List<Text> {
+  text.trim_prefix("\u{feff}").split('\n').map(line => copy line)
+}
+
+pub fn words(line: Str) -> List<Str> { line.cut('#').0.words().list() }
+
+pub fn read_place(latitude_word: Str, longitude_word: Str) -> Place {
+  latitude = latitude_word.to_float() else fail Problem.bad_latitude
+  longitude = longitude_word.to_float() else fail Problem.bad_longitude
+  if not (-90.0 <= latitude <= 90.0) { fail Problem.bad_latitude }
+  if not (-180.0 <= longitude <= 360.0) { fail Problem.bad_longitude }
+  Place { latitude, longitude }
+}
