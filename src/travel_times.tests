@@ -1,10 +1,9 @@
 import sim
 import ./fake_library { CallLog, Calls, CrashingLibrary }
+import ./synthetic { half_space }
 import ./tables { Tables }
 
 with CallLog = Calls {}
-
-fn half_space() -> TravelTimes { TravelTimes.load(grants.readable("testdata/half_space")) }
 
 fn p_at(distance: F64, depth: F64 = 0.0) -> Query { Query { table: 0, distance, depth } }
 

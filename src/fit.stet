@@ -1,0 +1,119 @@
+// How well one hypocenter explains an event's picks.
+import ./catalog { Pick }
+import ./earth { Hypocenter, Route }
+import ./least_squares { Equation, Vector }
+import ./stations { Stations }
+import ./tables { Query }
+import ./travel_times { Lookup, TravelTimes }
+
+// Why a pick has no travel time.
+pub table Gap     | message: Str {
+  unknown_station | "the station isn't in the list"
+  no_table        | "there's no table for the phase"
+  outside_grid    | "it's outside the table's grid"
+  library_crash   | "the library crashes on this part of the table"
+  impossible_time | "the library gives an impossible time for this part of the table"
+}
+
+pub data Ray { table: Size, seconds: F64, gradient: Vector }
+pub type Prediction = ray(Ray) | gap(Gap)
+
+// When a pick was seen, and what the tables say about it.
+pub data Reading { arrival: Moment, prediction: Prediction }
+
+// There's a reading for each of the event's picks, in order.
+pub data Fit { hypocenter: Hypocenter, readings: List<Reading> }
+
+pub fn Fit.at(
+  hypocenter: Hypocenter,
+  picks: [Pick],
+  stations: Stations,
+  edit times: TravelTimes,
+) -> Fit {
+  var readings = List<Reading>(), queries = List<Query>(), asked = List<(Size, Route)>()
+  for at, pick in picks {
+    var gap = Gap.unknown_station
+    if stations.get(pick.station) is some(station) {
+      gap = :no_table
+      if times.table_for(pick.phase) is some(table) {
+        route = hypocenter.place.route_to(station)
+        queries.push(Query { table, distance: route.distance, depth: hypocenter.depth })
+        asked.push((at, route))
+      }
+    }
+
+    // If the pick has a query, its answer replaces this gap below.
+    readings.push(Reading { arrival: pick.time, prediction: :gap(gap) })
+  }
+
+  for number, lookup in times.look_up(queries) {
+    (at, route) = asked[number]
+    readings[at].prediction = predict(lookup, queries[number].table, route)
+  }
+
+  Fit { hypocenter, readings }
+}
+
+fn predict(lookup: Lookup, table: Size, route: Route) -> Prediction {
+  match lookup {
+    :found(time) => {
+      // A move toward the station shortens the distance.
+      slope = -time.distance_slope
+      gradient = Vector {
+        east: slope * route.east,
+        north: slope * route.north,
+        down: time.depth_slope,
+      }
+
+      :ray(Ray { table, seconds: time.seconds, gradient })
+    }
+    :outside_grid => :gap(:outside_grid)
+    :failed(:crash) => :gap(:library_crash)
+    :failed(:wrong_answer) => :gap(:impossible_time)
+  }
+}
+
+pub fn Fit.gap(self, at: Size) -> Gap? {
+  if @readings[at].prediction is :gap(gap) { gap } else { none }
+}
+
+// How many seconds later the pick was seen than predicted.
+pub fn Fit.residual(self, at: Size) -> F64? {
+  reading = @readings[at]
+  :ray(ray) = reading.prediction else return none
+  (reading.arrival - @hypocenter.origin).float_seconds() - ray.seconds
+}
+
+pub fn Fit.equations(self) -> List<Equation> {
+  var equations = List<Equation>()
+  for at, reading in @readings {
+    if reading.prediction is :ray(ray) and @residual(at) is some(residual) {
+      equations.push(Equation { residual, gradient: ray.gradient })
+    }
+  }
+
+  equations
+}
+
+// The positions of the picks that have a travel time in both fits.
+pub fn Fit.shared_picks(self, other: Fit) -> List<Size> {
+  var shared = List<Size>()
+  for at in 0..@readings.size {
+    if @gap(at) is none and other.gap(at) is none { shared.push(at) }
+  }
+
+  shared
+}
+
+// The sum of squared residuals, over the picks that have a travel time in the other fit too.
+pub fn Fit.misfit_beside(self, other: Fit) -> F64 {
+  var total = 0.0
+  for at in 0..@readings.size {
+    if @residual(at) is some(residual) and other.gap(at) is none { total += residual * residual }
+  }
+
+  total
+}
+
+// The sum of squared residuals, over every pick that has a travel time.
+pub fn Fit.misfit(self) -> F64 { @misfit_beside(self) }
