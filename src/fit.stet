@@ -77,6 +77,10 @@ pub fn Fit.gap(self, at: Size) -> Gap? {
   if @readings[at].prediction is :gap(gap) { gap } else { none }
 }
 
+pub fn Fit.count_outside(self) -> Size {
+  @readings.count(reading => reading.prediction is :gap(:outside_grid))
+}
+
 // How many seconds later the pick was seen than predicted.
 pub fn Fit.residual(self, at: Size) -> F64? {
   reading = @readings[at]
