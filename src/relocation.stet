@@ -1,0 +1,81 @@
+// Relocates an event, and decides whether its new location may replace the old one.
+import ./catalog { Event, Pick }
+import ./earth { Hypocenter }
+import ./fit { Fit }
+import ./search { Search, are_comparable, depth_limits }
+import ./stations { Stations }
+import ./travel_times { TravelTimes }
+
+// Why an event keeps its old location.
+pub table Reason  | message: Str {
+  too_few_picks   | "it needs travel times for 4 picks from 3 stations"
+  no_better_move  | "no move lowers the sum of squared residuals"
+  loses_picks     | "too few of its picks have travel times at the new location"
+  would_fit_worse | "the new location would have a larger sum of squared residuals"
+}
+
+pub type Verdict = moved(Fit) | kept(Reason)
+
+pub type Outcome {
+  pub readonly start: Fit,
+  pub readonly verdict: Verdict,
+  pub readonly iterations: Int,
+  pub readonly outside_queries: Int,
+  pub readonly ran_out_of_iterations: Bool,
+  pub readonly is_at_depth_limit: Bool,
+}
+
+pub type IterationLimit = Int where it >= 1
+
+pub fn relocate(
+  event: Event,
+  stations: Stations,
+  edit times: TravelTimes,
+  max_iterations: IterationLimit,
+) -> Outcome {
+  start = Fit.at(event.hypocenter, event.picks, stations, edit times)
+  can_move = are_comparable(start, start, event.picks)
+
+  var search = Search.from(start)
+  while can_move and not search.is_settled and search.iterations < max_iterations {
+    search.iterate(event.picks, stations, edit times)
+  }
+
+  verdict: Verdict = if not can_move {
+    :kept(:too_few_picks)
+  } else if search.iterations == 0 {
+    :kept(:no_better_move)
+  } else {
+    judge(start, search.fit, event.picks)
+  }
+
+  (top, bottom) = depth_limits(search.fit, times)
+  depth = search.fit.hypocenter.depth
+  Outcome {
+    start,
+    is_at_depth_limit: verdict is :moved(_) and (depth == top or depth == bottom),
+    verdict,
+    iterations: search.iterations,
+    outside_queries: search.outside_queries,
+    ran_out_of_iterations: can_move and not search.is_settled,
+  }
+}
+
+// Each iteration improves on the one before, but picks can enter and leave the grid along the way.
+// So the end is compared with the start, both on the picks that they share and on all that each
+// has.
+fn judge(start: Fit, end: Fit, picks: [Pick]) -> Verdict {
+  if not are_comparable(start, end, picks) { return :kept(:loses_picks) }
+  is_no_worse =
+    end.misfit_beside(start) <= start.misfit_beside(end) and end.misfit() <= start.misfit()
+  if is_no_worse { :moved(end) } else { :kept(:would_fit_worse) }
+}
+
+// The fit of the location that goes in the revised catalog.
+pub fn Outcome.revised(self) -> read Fit {
+  if @verdict is :moved(fit) { fit } else { @start }
+}
+
+pub fn Outcome.new_hypocenter(self) -> Hypocenter? {
+  if @verdict is :moved(fit) { fit.hypocenter } else { none }
+}

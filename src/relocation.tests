@@ -1,0 +1,116 @@
+import sim
+import ./fake_library { CallLog, Calls, CrashingLibrary }
+import ./synthetic { half_space, hypocenter, network, picks_from }
+import ./tables { Tables }
+
+const every_station: List<Text> = ["FAR", "MID", "N", "E", "S", "W"]
+
+fn outcome_of(start: Hypocenter, picks: [Pick], max_iterations: IterationLimit = 100) -> Outcome {
+  var times = half_space()
+  relocate(
+    Event { id: "a", line: 0, hypocenter: start, picks },
+    network(),
+    edit times,
+    max_iterations,
+  )
+}
+
+fn fit_at(trial: Hypocenter, picks: [Pick]) -> Fit {
+  var times = half_space()
+  Fit.at(trial, picks, network(), edit times)
+}
+
+test "a relocated event has nowhere better to go" {
+  picks = picks_from(hypocenter(0.0, 0.0, 12.0))
+  first = outcome_of(hypocenter(6.0, -5.0, 3.0, 1s), picks)
+  expect not first.ran_out_of_iterations and not first.is_at_depth_limit
+
+  second = outcome_of(first.new_hypocenter() else panic("it moved"), picks)
+  expect second.verdict == :kept(:no_better_move) and second.iterations == 0
+}
+
+test "an event needs four picks from three stations" {
+  (start, truth) = (hypocenter(2.0, 1.0, 10.0), hypocenter(0.0, 0.0, 12.0))
+  picks = picks_from(truth, ["N", "E", "W"])
+  expect outcome_of(start, picks[1..5]).verdict is :moved(_)
+
+  too_few: List<Pick> = each([], picks[..4], [picks[0], picks[2], picks[4]])
+  outcome = outcome_of(start, too_few)
+  expect outcome.verdict == :kept(:too_few_picks) and not outcome.ran_out_of_iterations
+}
+
+test "an event that starts above the tables isn't extrapolated" {
+  outcome = outcome_of(hypocenter(0.0, 0.0, -0.5), picks_from(hypocenter(0.0, 0.0, 12.0)))
+  expect outcome.verdict == :kept(:too_few_picks) and outcome.outside_queries == 10
+}
+
+test "stopping early, and stopping at the tables' edge, are both noted" {
+  (start, picks) = (hypocenter(9.0, 9.0, 20.0), picks_from(hypocenter(0.0, 0.0, 55.0)))
+  expect outcome_of(start, picks).is_at_depth_limit
+
+  early = outcome_of(start, picks, max_iterations: 1)
+  expect early.verdict is :moved(_) and early.iterations == 1 and early.ran_out_of_iterations
+}
+
+test "an event stays put if moving brings a bad pick into the grid" {
+  var picks = picks_from(hypocenter(0.0, 0.0, 12.0), every_station)
+  picks[0].time += 5s
+  outcome = outcome_of(hypocenter(3.0, 0.0, 12.0), picks)
+  expect outcome.iterations > 0 and outcome.verdict == :kept(:would_fit_worse)
+  expect outcome.new_hypocenter() is none and outcome.revised() == outcome.start
+}
+
+test "dropping a bad pick doesn't excuse a worse fit to the rest" {
+  var picks = picks_from(hypocenter(0.0, 0.0, 12.0), every_station)
+  picks[0].time += 60s
+  (start, end) =
+    (fit_at(hypocenter(0.0, 0.0, 12.0), picks), fit_at(hypocenter(3.0, 0.0, 12.0), picks))
+  expect end.misfit() < start.misfit()
+  expect judge(start, end, picks) == :kept(:would_fit_worse)
+  expect judge(start, fit_at(hypocenter(220.0, 0.0, 12.0), picks), picks) == :kept(:loses_picks)
+}
+
+test "an event beside a malformed row is relocated by its other picks" with CallLog = Calls {} {
+  sim.allow_panics(6)
+  truth = hypocenter(0.0, 0.0, 12.0)
+  with Tables = CrashingLibrary { malformed_row: 60.0 } {
+    end = outcome_of(hypocenter(-8.0, 0.0, 5.0), picks_from(truth)).revised()
+    expect end.gap(4) == :library_crash and end.equations().size == 9
+    expect end.hypocenter.place.route_to(truth.place).distance < 0.5
+  }
+}
+
+type Station = Int where 0 <= it < 6
+type Depth = Int where -1 <= it <= 41
+data AnyPick { station: Station, is_s: Bool, error_ms: i16 }
+
+// The sum of squared residuals, from fresh lookups and none of Fit's arithmetic.
+fn plain_misfit(at: Hypocenter, picks: [Pick]) -> F64 {
+  var times = half_space(), total = 0.0
+  for pick in picks {
+    distance = at.place.route_to(network().get(pick.station) else panic("it's listed")).distance
+    query = tables.Query { table: if pick.phase == "S" { 1 } else { 0 }, distance, depth: at.depth }
+    if times.look_up([query]) is [:found(time)] {
+      total += (F64(pick.time.micros() - at.origin.micros()) / 1e6 - time.seconds).powi(2)
+    }
+  }
+
+  total
+}
+
+test "however bad its picks are, no event ends up fitting worse" (
+  extra: List<AnyPick>,
+  east: i8,
+  north: i8,
+  depth: Depth,
+) {
+  exact = picks_from(hypocenter(0.0, 0.0, 12.0), every_station)
+  picks = exact[..6] + extra.map(any_pick => {
+    pick = exact[any_pick.station * 2 + if any_pick.is_s { 1 } else { 0 }]
+    Pick { ..pick, time: pick.time + 1ms * Int(any_pick.error_ms) }
+  })
+
+  start = hypocenter(F64(east), F64(north), F64(depth))
+  revised = outcome_of(start, picks).new_hypocenter() else start
+  expect plain_misfit(revised, picks) <= plain_misfit(start, picks)
+}
