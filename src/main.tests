@@ -1,0 +1,106 @@
+// These tests run the real main on a simulated machine, with the real C library.
+import server/scenarios { CommandResult, check_all_or_nothing, read_file, run_command, write_file }
+
+const example_catalog: [u8] = embed "../example/catalog.txt"
+const example_stations: [u8] = embed "../example/stations.txt"
+const inputs = "catalog stations testdata/half_space"
+
+fn with_example(scene: fn()) {
+  scenarios.run(main, autostart: false, () => {
+    write_file("catalog", example_catalog)
+    write_file("stations", example_stations)
+    scene()
+  })
+}
+
+fn lines_of(path: Str) -> List<Text> {
+  (read_file(path) else panic("the file was written")).lines().map(line => copy line)
+}
+
+test "relocates the example" with scenarios {
+  with_example(() => {
+    expect run_command("{inputs} --out new")
+      == CommandResult { stdout: "3 events: 2 relocated, 1 kept\n" }
+
+    // The picks were made from 35.70 -117.55 8 at 04:05:06, and 35.55 -117.60 14 at 17:30:00.
+    var expected = lines_of("catalog")
+    expected[1] = "event ev1 2026-03-01T04:05:05.999Z 35.70197 -117.55117 7.711 M3.1"
+    expected[10] = "event ev2 2026-03-02T17:29:59.998Z 35.54916 -117.59817 13.875 M2.4"
+    expect lines_of("new/catalog.txt") == expected
+    expect read_file("new/events.csv") == """
+      event,status,iterations,moved_km,picks,ssr_before,ssr_after,outside_queries,reason
+      ev1,relocated,3,6.475,7,16.172633,0.001888,5,
+      ev2,relocated,3,10.179,7,11.016350,0.000586,0,
+      ev3,kept,0,0.000,2,0.438492,0.438492,0,it needs travel times for 4 picks from 3 stations
+
+      """
+  })
+}
+
+test "a second run on the revised catalog changes nothing" with scenarios {
+  with_example(() => {
+    expect run_command("{inputs} --out first").exit_code == 0
+    expect run_command("first/catalog.txt stations testdata/half_space --out second")
+      == CommandResult { stdout: "3 events: 0 relocated, 3 kept\n" }
+    expect read_file("second/catalog.txt") == read_file("first/catalog.txt")
+    expect lines_of("second/events.csv")[1]
+      .ends_with(",no move lowers the sum of squared residuals")
+  })
+}
+
+test "an event that's stopped early says so" with scenarios {
+  with_example(() => {
+    expect run_command("{inputs} --out new --max-iterations 1").exit_code == 0
+    row = lines_of("new/events.csv")[1]
+    expect row.starts_with("ev1,relocated,1,")
+      and row.ends_with(",it reached the limit on iterations")
+  })
+}
+
+test "an empty catalog is relocated too" with scenarios {
+  with_example(() => {
+    write_file("catalog", "")
+    expect run_command("{inputs} --out new")
+      == CommandResult { stdout: "0 events: 0 relocated, 0 kept\n" }
+    expect read_file("new/catalog.txt") == ""
+  })
+}
+
+fn refused(message: Str) -> CommandResult {
+  CommandResult { exit_code: 2, stderr: "relocate: {message}\n" }
+}
+
+test "bad input is refused, and nothing is written" with scenarios {
+  with_example(() => {
+    expect run_command("missing stations testdata/half_space --out new")
+      == refused("missing: no such file or folder")
+    expect run_command("stations stations testdata/half_space --out new")
+      == refused("stations:2: expected a line that begins with event or pick")
+    expect run_command("catalog catalog testdata/half_space --out new")
+      == refused("catalog:2: expected a latitude from -90 to 90")
+    expect run_command("catalog stations testdata/refused/missing_row --out new")
+      == refused("testdata/refused/missing_row: P.tt: there are fewer rows than distances")
+    expect read_file("new/catalog.txt") is none
+  })
+}
+
+test "earlier results are never overwritten" with scenarios {
+  with_example(() => {
+    expect run_command("{inputs} --out new").exit_code == 0
+    expect run_command("{inputs} --out new")
+      == refused("new: the folder for the results isn't empty")
+  })
+}
+
+test "a failure to save has its own exit code" with scenarios {
+  with_example(() => {
+    expect run_command("{inputs} --out no/such") == CommandResult {
+      exit_code: 3,
+      stderr: "relocate: can't save the results: no/such: no such file or folder\n",
+    }
+  })
+}
+
+test "whatever fails, the results are all there or none are" with scenarios {
+  with_example(() => check_all_or_nothing("{inputs} --out new"))
+}
