@@ -84,10 +84,12 @@ fn run(options: Options) -> Exit {
     outcomes.push(outcome)
   }
 
-  results = Results { catalog, outcomes }
+  results = Results { catalog, stations: network, outcomes }
   save(options.out.path(), [
     ("catalog.txt", results.revised_catalog()),
     ("events.csv", results.event_table()),
+    ("stations.csv", results.station_table()),
+    ("skipped_picks.csv", results.skipped_pick_table()),
   ]) catch e {
     fail Failure { exit: :lost_output, message: "can't save the results: {e.operator_message()}" }
   }

@@ -20,7 +20,7 @@ fn lines_of(path: Str) -> List<Text> {
 test "relocates the example" with scenarios {
   with_example(() => {
     expect run_command("{inputs} --out new")
-      == CommandResult { stdout: "3 events: 2 relocated, 1 kept\n" }
+      == CommandResult { stdout: "3 events: 2 relocated, 1 kept, 3 picks skipped\n" }
 
     // The picks were made from 35.70 -117.55 8 at 04:05:06, and 35.55 -117.60 14 at 17:30:00.
     var expected = lines_of("catalog")
@@ -37,11 +37,37 @@ test "relocates the example" with scenarios {
   })
 }
 
+test "summarizes each station, and lists each pick that was skipped" with scenarios {
+  with_example(() => {
+    expect run_command("{inputs} --out new").exit_code == 0
+    expect read_file("new/stations.csv") == """
+      station,picks,skipped,mean_before,rms_before,mean_after,rms_after
+      RIDG,5,0,-0.3498,1.7608,-0.0907,0.1986
+      COSO,2,1,-0.2355,0.7136,0.0080,0.0080
+      TRON,4,0,-0.3120,0.4012,-0.1222,0.2463
+      JAWB,2,0,-0.0675,1.6579,-0.0092,0.0152
+      GARL,3,0,0.3789,1.2866,0.0029,0.0132
+      AFAR,0,1,,,,
+      IDLE,0,0,,,,
+
+      """
+    expect read_file("new/skipped_picks.csv") == """
+      event,station,phase,location,distance_km,depth_km,reason
+      ev1,AFAR,P,start,254.535,12.000,it's outside the table's grid
+      ev1,AFAR,P,revised,253.118,7.711,it's outside the table's grid
+      ev2,TEMP,P,start,,5.000,the station isn't in the list
+      ev2,TEMP,P,revised,,13.875,the station isn't in the list
+      ev3,COSO,Pn,start,29.490,7.000,there's no table for the phase
+
+      """
+  })
+}
+
 test "a second run on the revised catalog changes nothing" with scenarios {
   with_example(() => {
     expect run_command("{inputs} --out first").exit_code == 0
     expect run_command("first/catalog.txt stations testdata/half_space --out second")
-      == CommandResult { stdout: "3 events: 0 relocated, 3 kept\n" }
+      == CommandResult { stdout: "3 events: 0 relocated, 3 kept, 3 picks skipped\n" }
     expect read_file("second/catalog.txt") == read_file("first/catalog.txt")
     expect lines_of("second/events.csv")[1]
       .ends_with(",no move lowers the sum of squared residuals")
@@ -61,7 +87,7 @@ test "an empty catalog is relocated too" with scenarios {
   with_example(() => {
     write_file("catalog", "")
     expect run_command("{inputs} --out new")
-      == CommandResult { stdout: "0 events: 0 relocated, 0 kept\n" }
+      == CommandResult { stdout: "0 events: 0 relocated, 0 kept, 0 picks skipped\n" }
     expect read_file("new/catalog.txt") == ""
   })
 }

@@ -1,10 +1,13 @@
 // What a run writes.
 import csv
 import ./catalog { Catalog, Event }
+import ./fit { Fit }
+import ./least_squares { mean }
 import ./relocation { Outcome }
+import ./stations { Stations }
 
 // There's an outcome for each of the catalog's events, in order.
-pub data Results { catalog: Catalog, outcomes: List<Outcome> }
+pub data Results { catalog: Catalog, stations: Stations, outcomes: List<Outcome> }
   where outcomes.size == catalog.events.size
 
 pub fn Results.revised_catalog(self) -> Text {
@@ -13,7 +16,12 @@ pub fn Results.revised_catalog(self) -> Text {
 
 pub fn Results.summary(self) -> Text {
   moved = @outcomes.count(outcome => outcome.verdict is :moved(_))
-  "{@outcomes.size.with_noun("event", "events")}: {moved} relocated, {@outcomes.size - moved} kept"
+  skipped = @outcomes.sum(outcome => {
+    outcome.start.readings.size - outcome.start.shared_picks(outcome.revised()).size
+  })
+
+  "{@outcomes.size.with_noun("event", "events")}: {moved} relocated, {@outcomes.size - moved} kept, "
+    + "{skipped.with_noun("pick", "picks")} skipped"
 }
 
 // A row for each event, with what became of it and why.
@@ -46,6 +54,64 @@ fn remarks(outcome: Outcome) -> List<Str> {
   if outcome.ran_out_of_iterations { found.push("it reached the limit on iterations") }
   if outcome.is_at_depth_limit { found.push("its depth is at the edge of the tables") }
   found
+}
+
+// One station's residuals, for the picks that have a travel time both before and after.
+data Residuals { before: List<F64> = [], after: List<F64> = [], skipped: Int = 0 }
+
+// A row for each station in the list, even one with no picks.
+pub fn Results.station_table(self) -> Text {
+  var by_station = Map.of(@stations.keys(), code => (code, Residuals {}))
+  for number, event in @catalog.events {
+    outcome = @outcomes[number]
+    for at, pick in event.picks {
+      edit residuals = by_station.get(pick.station) else continue  // It's among the skipped picks.
+      if outcome.start.residual(at) is some(before)
+          and outcome.revised().residual(at) is some(after) {
+        residuals.before.push(before)
+        residuals.after.push(after)
+      } else {
+        residuals.skipped += 1
+      }
+    }
+  }
+
+  var table = table_with("station,picks,skipped,mean_before,rms_before,mean_after,rms_after")
+  for code, residuals in by_station {
+    counts: List<Text> = [code, "{residuals.before.size}", "{residuals.skipped}"]
+    table.write_row(counts + mean_and_rms(residuals.before) + mean_and_rms(residuals.after))
+  }
+
+  table.take_text()
+}
+
+fn mean_and_rms(residuals: [F64]) -> List<Text> {
+  if residuals.is_empty() { return ["", ""] }
+  rms = mean(residuals.map(residual => residual * residual)).sqrt()
+  [mean(residuals).to_fixed(4), rms.to_fixed(4)]
+}
+
+// A row for each pick that has no travel time at its event's starting location, and another for
+// each that has none where its event was moved to.
+pub fn Results.skipped_pick_table(self) -> Text {
+  var table = table_with("event,station,phase,location,distance_km,depth_km,reason")
+  for at, event in @catalog.events {
+    outcome = @outcomes[at]
+    @write_gaps(edit table, event, "start", outcome.start)
+    if outcome.verdict is :moved(fit) { @write_gaps(edit table, event, "revised", fit) }
+  }
+
+  table.take_text()
+}
+
+fn Results.write_gaps(self, edit table: csv.Writer, event: Event, location: Str, fit: Fit) {
+  for at, pick in event.picks {
+    gap = fit.gap(at) else continue
+    route = @stations.get(pick.station).map(station => fit.hypocenter.place.route_to(station))
+    distance = if route is some(known) { known.distance.to_fixed(3) } else { "" }
+    depth = fit.hypocenter.depth.to_fixed(3)
+    table.write_row([event.id, pick.station, pick.phase, location, distance, depth, gap.message])
+  }
 }
 
 fn table_with(header: Str) -> csv.Writer {
