@@ -13,6 +13,7 @@ pub table Gap     | message: Str {
   outside_grid    | "it's outside the table's grid"
   library_crash   | "the library crashes on this part of the table"
   impossible_time | "the library gives an impossible time for this part of the table"
+  set_aside       | "the search isn't using it"
 }
 
 pub data Ray { table: Size, seconds: F64, gradient: Vector }
@@ -71,6 +72,16 @@ fn predict(lookup: Lookup, table: Size, route: Route) -> Prediction {
     :failed(:crash) => :gap(:library_crash)
     :failed(:wrong_answer) => :gap(:impossible_time)
   }
+}
+
+// The same fit, as if the picks at some positions had no travel times.
+pub fn Fit.without(self, is_set_aside: fn(Size) -> Bool) -> Fit {
+  var rest = copy self
+  for at in 0..@readings.size {
+    if is_set_aside(at) { rest.readings[at].prediction = :gap(:set_aside) }
+  }
+
+  rest
 }
 
 pub fn Fit.gap(self, at: Size) -> Gap? {

@@ -14,6 +14,11 @@ const min_stations = 3
 // The residuals have settled when no move lowers their sum of squares by this share of it.
 const min_gain = 1e-4
 
+// A pick that moves keep taking out of the tables is on an edge, and would lead the event in
+// circles or along that edge. After this many iterations with such a move, it no longer steers the
+// search.
+const max_losses = 2
+
 // An iteration tries each of these in turn, from nearly the full move to a very short one.
 const dampings = [1e-6, 1e-4, 1e-3, 1e-2, 0.1, 1.0, 10.0, 100.0]
 
@@ -24,6 +29,8 @@ pub type Search {
   pub readonly iterations: Int = 0,
   pub readonly is_settled: Bool = false,
   pub readonly outside_queries: Int = 0,
+  // For each pick, the number of iterations that have tried a move that lost its travel time.
+  losses: Map<Size, Int> = Map(),
 }
 
 pub fn Search.from(start: Fit) -> Search {
@@ -32,20 +39,28 @@ pub fn Search.from(start: Fit) -> Search {
 
 // Makes the first move that lowers the residuals, or finds that they've settled.
 pub fn Search.iterate(edit self, picks: [Pick], stations: Stations, edit times: TravelTimes) {
-  for candidate in candidates(@fit, times) {
+  current = @fit.without(at => (@losses.get(at) else 0) >= max_losses)
+  var better: Fit? = none, lost = Set<Size>()
+  for candidate in candidates(current, times) {
     trial = Fit.at(candidate, picks, stations, edit times)
     @outside_queries += trial.count_outside()
-    if not are_comparable(@fit, trial, picks) { continue }
+    if not are_comparable(current, trial, picks) { continue }
+    lost.extend(current.shared_picks(current).filter(at => trial.gap(at) is not none))
 
-    next = with_best_origin(trial, @fit) else continue
-    if next.misfit_beside(@fit) < @fit.misfit_beside(next) * (1.0 - min_gain) {
-      @fit = next
-      @iterations += 1
-      return
+    next = with_best_origin(trial, current) else continue
+    if next.misfit_beside(current) < current.misfit_beside(next) * (1.0 - min_gain) {
+      better = next
+      break
     }
   }
 
-  @is_settled = true
+  for at in lost { @losses.increment(at) }
+  if better is some(next) {
+    @fit = next
+    @iterations += 1
+  } else {
+    @is_settled = true
+  }
 }
 
 // Two fits are compared on the picks that they share. Those have to be enough to fix a location,

@@ -95,3 +95,13 @@ test "wherever the library crashes, no iteration is repeated or skipped" {
   expect disturbed == undisturbed
   expect calls_with_crash.count > calls.count and calls_with_crash.answered == calls.answered
 }
+
+test "a pick on the grid's edge doesn't send an event round in circles" {
+  var times = half_space()
+  var picks = picks_from(hypocenter(1.8, 0.0, 12.0), ["FAR", "MID", "N", "E", "S", "W"])
+  picks[0].time += 50ms * each(-8..9)
+  picks[6].time += 50ms * each(-2..3)
+  var search = Search.from(Fit.at(hypocenter(-3.0, 2.0, 5.0), picks, network(), edit times))
+  for _ in 0..30 { search.iterate(picks, network(), edit times) }
+  expect search.is_settled
+}

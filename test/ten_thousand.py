@@ -1,0 +1,75 @@
+#!/usr/bin/env python3
+"""Relocates ten thousand events by tables that really crash the library, and checks all that's
+written against the plain model."""
+import math
+import statistics
+from survey import Survey, distance_between, read_catalog, read_csv, start
+
+survey = Survey(10_000, malformed_rows={
+    ("P", 30): "5.7 5.8",
+    ("P", 120): "1 " * 22,
+    ("S", 64): "21.0 " * 20 + "*****",
+    ("S", 200): "nan " * 21,
+})
+run = start("out")
+printed = run.communicate()[0].splitlines()
+assert run.returncode == 1, run.returncode
+assert printed[:-1] == [
+    f"the library crashes on {phase} from {near} to {near + 2} km"
+    for phase, near in [("P", 28), ("P", 30), ("P", 118), ("P", 120), ("S", 62), ("S", 64), ("S", 198)]
+], printed
+
+old, new = read_catalog("catalog.txt"), read_catalog("out/catalog.txt")
+rows = read_csv("out/events.csv")
+assert list(old) == list(new) == [row["event"] for row in rows]
+
+
+def sum_of_squares(residuals):
+    return sum(residual**2 for residual in residuals if isinstance(residual, float))
+
+
+skipped, errors = [], []
+by_station = {code: [] for code in survey.stations}
+for row in rows:
+    event = row["event"]
+    (was, picks), (now, new_picks) = old[event], new[event]
+    assert picks == new_picks, event
+    before = [survey.residual(was, pick) for pick in picks]
+    after = [survey.residual(now, pick) for pick in picks]
+    assert sum_of_squares(after) <= sum_of_squares(before), event
+
+    shared = []
+    for pick, pair in zip(picks, zip(before, after)):
+        if all(isinstance(residual, float) for residual in pair):
+            shared.append(pair)
+            by_station[pick[0]].append(pair)
+    shared_before, shared_after = map(sum_of_squares, zip(*shared))
+    assert shared_after <= shared_before, event
+    assert int(row["picks"]) == len(shared), event
+    assert abs(float(row["ssr_before"]) - shared_before) < 1e-6, event
+    assert abs(float(row["ssr_after"]) - shared_after) < 1e-6, event
+
+    locations = {"start": before}
+    if row["status"] == "kept":
+        assert now == was and row["reason"], event
+    else:
+        locations["revised"] = after
+    for location, residuals in locations.items():
+        skipped += [(event, *pick[:2], location, why) for pick, why in zip(picks, residuals) if isinstance(why, str)]
+    errors.append(distance_between(now, survey.truth[event]))
+
+columns = ("event", "station", "phase", "location", "reason")
+assert skipped == [tuple(row[name] for name in columns) for row in read_csv("out/skipped_picks.csv")]
+
+summaries = read_csv("out/stations.csv")
+assert [row["station"] for row in summaries] == list(survey.stations)
+for row in summaries:
+    pairs = by_station[row["station"]]
+    assert int(row["picks"]) == len(pairs), row
+    for when, residuals in zip(("before", "after"), zip(*pairs)):
+        assert abs(float(row[f"mean_{when}"]) - statistics.fmean(residuals)) < 1e-4, row
+        assert abs(float(row[f"rms_{when}"]) - math.sqrt(sum_of_squares(residuals) / len(pairs))) < 1e-4, row
+
+# The events start about 5 km from where they were, and the picks have 0.05 s of noise.
+assert statistics.median(errors) < 0.15 and max(errors) < 2, (statistics.median(errors), max(errors))
+assert not any("limit on iterations" in row["reason"] for row in rows)
