@@ -31,6 +31,10 @@ pub fn Fit.at(
   stations: Stations,
   edit times: TravelTimes,
 ) -> Fit {
+  claim if succeeds {
+    identical(result.hypocenter, hypocenter) and result.readings.size == picks.size
+  }
+
   var readings = List<Reading>(), queries = List<Query>(), asked = List<(Size, Route)>()
   for at, pick in picks {
     var gap = Gap.unknown_station
@@ -120,10 +124,28 @@ pub fn Fit.shared_picks(self, other: Fit) -> List<Size> {
   shared
 }
 
+// What the claims mean by a sum of squared residuals: observed less predicted travel time, squared,
+// for each of the first `count` picks that has a travel time in both fits.
+pub spec fn sum_of_squares(fit: Fit, other: Fit, count: Int) -> F64 {
+  if count <= 0 or count > fit.readings.size or count > other.readings.size { return 0.0 }
+  earlier = sum_of_squares(fit, other, count - 1)
+  reading = fit.readings[count - 1]
+  :ray(ray) = reading.prediction else return earlier
+  :ray(_) = other.readings[count - 1].prediction else return earlier
+  residual = (reading.arrival - fit.hypocenter.origin).float_seconds() - ray.seconds
+  earlier + residual * residual
+}
+
 // The sum of squared residuals, over the picks that have a travel time in the other fit too.
 pub fn Fit.misfit_beside(self, other: Fit) -> F64 {
+  require other.readings.size == @readings.size
+
+  claim identical(result, sum_of_squares(self, other, @readings.size))
+
   var total = 0.0
   for at in 0..@readings.size {
+    invariant identical(total, sum_of_squares(self, other, at))
+
     if @residual(at) is some(residual) and other.gap(at) is none { total += residual * residual }
   }
 

@@ -1,7 +1,7 @@
 // Relocates an event, and decides whether its new location may replace the old one.
 import ./catalog { Event, Pick }
 import ./earth { Hypocenter }
-import ./fit { Fit }
+import ./fit { Fit, sum_of_squares }
 import ./search { Search, are_comparable, depth_limits }
 import ./stations { Stations }
 import ./travel_times { TravelTimes }
@@ -24,6 +24,14 @@ pub type Outcome {
   pub readonly ran_out_of_iterations: Bool,
   pub readonly is_at_depth_limit: Bool,
 }
+  claim if @verdict is :moved(end) { fits_no_worse(end, @start) }
+
+spec fn fits_no_worse(end: Fit, start: Fit) -> Bool {
+  count = start.readings.size
+  end.readings.size == count
+    and sum_of_squares(end, start, count) <= sum_of_squares(start, end, count)
+    and sum_of_squares(end, end, count) <= sum_of_squares(start, start, count)
+}
 
 pub type IterationLimit = Int where it >= 1
 
@@ -33,6 +41,8 @@ pub fn relocate(
   edit times: TravelTimes,
   max_iterations: IterationLimit,
 ) -> Outcome {
+  claim if succeeds { identical(result.start.hypocenter, event.hypocenter) }
+
   start = Fit.at(event.hypocenter, event.picks, stations, edit times)
   can_move = are_comparable(start, start, event.picks)
 
@@ -65,6 +75,9 @@ pub fn relocate(
 // So the end is compared with the start, both on the picks that they share and on all that each
 // has.
 fn judge(start: Fit, end: Fit, picks: [Pick]) -> Verdict {
+  claim (result is :moved(_)) == (are_comparable(start, end, picks) and fits_no_worse(end, start))
+  claim if result is :moved(fit) { identical(fit, end) }
+
   if not are_comparable(start, end, picks) { return :kept(:loses_picks) }
   is_no_worse =
     end.misfit_beside(start) <= start.misfit_beside(end) and end.misfit() <= start.misfit()
@@ -77,5 +90,8 @@ pub fn Outcome.revised(self) -> read Fit {
 }
 
 pub fn Outcome.new_hypocenter(self) -> Hypocenter? {
+  claim (result is none) == (@verdict is :kept(_))
+  claim if @verdict is :moved(end) { identical(result, some(end.hypocenter)) }
+
   if @verdict is :moved(fit) { fit.hypocenter } else { none }
 }

@@ -39,6 +39,12 @@ pub fn Search.from(start: Fit) -> Search {
 
 // Makes the first move that lowers the residuals, or finds that they've settled.
 pub fn Search.iterate(edit self, picks: [Pick], stations: Stations, edit times: TravelTimes) {
+  // Whatever the library does, an iteration is either finished and counted once, or leaves no mark.
+  claim @iterations == old @iterations + 1
+    or (@iterations == old @iterations and identical(@fit, old @fit))
+  claim if succeeds { @iterations == old @iterations + 1 or @is_settled }
+  claim if fails { @iterations == old @iterations }
+
   current = @fit.without(at => (@losses.get(at) else 0) >= max_losses)
   var better: Fit? = none, lost = Set<Size>()
   for candidate in candidates(current, times) {

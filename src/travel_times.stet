@@ -45,8 +45,37 @@ pub fn TravelTimes.table_for(self, phase: Str) -> Size? {
   @grids.find_where(grid => grid.phase == phase)
 }
 
+// A query is called outside exactly if it is, and a time always comes from a cell whose sides are
+// neighboring nodes of the grid, on each side of the query.
+spec fn is_faithful(lookup: Lookup, query: Query, grids: [Grid]) -> Bool {
+  if query.table >= grids.size { return false }
+  grid = grids[query.table]
+  is_inside = spans(grid.distances, query.distance) and spans(grid.depths, query.depth)
+  match lookup {
+    :outside_grid => not is_inside
+    :failed(_) => is_inside
+    :found(time) => is_inside
+      and are_neighbors_around(grid.distances, time.cell.near, time.cell.far, query.distance)
+      and are_neighbors_around(grid.depths, time.cell.top, time.cell.bottom, query.depth)
+  }
+}
+
+spec fn spans(nodes: [F64], value: F64) -> Bool {
+  nodes.size >= 2 and nodes[0] <= value <= nodes[nodes.size - 1]
+}
+
+spec fn are_neighbors_around(nodes: [F64], low: F64, high: F64, value: F64) -> Bool {
+  low <= value <= high and any i in 0..nodes.size - 1 { nodes[i] == low and nodes[i + 1] == high }
+}
+
 // Answers each query, in order.
 pub fn TravelTimes.look_up(edit self, queries: [Query]) -> List<Lookup> {
+  claim identical(@grids, old @grids)
+  claim if succeeds {
+    result.size == queries.size
+      and every at in 0..queries.size { is_faithful(result[at], queries[at], @grids) }
+  }
+
   refusals = queries.map(query => @refusal(query))
   batch = @ask(queries.filter(query => @refusal(query) is none))
 
@@ -84,6 +113,8 @@ fn TravelTimes.cell_of(self, query: Query) -> CellIndex? {
 
 // The answer to a query that the library shouldn't be asked.
 fn TravelTimes.refusal(self, query: Query) -> Lookup? {
+  claim if result is some(lookup) { is_faithful(lookup, query, @grids) }
+
   cell = @cell_of(query) else return :outside_grid
   if @damage.has(damage_at(query, cell, :crash)) { return :failed(:crash) }
   if @damage.has(damage_at(query, cell, :wrong_answer)) { return :failed(:wrong_answer) }
@@ -100,6 +131,8 @@ fn damage_at(query: Query, cell: CellIndex, fault: Fault) -> Damage {
 
 // The port's own check can't see the grid, so it would pass a cell that's too wide.
 fn TravelTimes.verified(self, query: Query, answer: TravelTime?) -> Lookup {
+  claim is_faithful(result, query, @grids)
+
   index = @cell_of(query) else return :outside_grid
   time = answer else return :failed(:wrong_answer)
   grid = @grids[query.table]
@@ -112,6 +145,9 @@ fn TravelTimes.verified(self, query: Query, answer: TravelTime?) -> Lookup {
 
 // After a batch has failed, this finds out whether one query was the cause.
 fn TravelTimes.look_up_alone(edit self, query: Query) -> Lookup {
+  claim identical(@grids, old @grids)
+  claim if succeeds { is_faithful(result, query, @grids) }
+
   if @refusal(query) is some(refusal) { return refusal }
 
   var fault = Fault.crash
