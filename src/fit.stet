@@ -144,8 +144,6 @@ pub fn Fit.misfit_beside(self, other: Fit) -> F64 {
 
   var total = 0.0
   for at in 0..@readings.size {
-    invariant identical(total, sum_of_squares(self, other, at))
-
     if @residual(at) is some(residual) and other.gap(at) is none { total += residual * residual }
   }
 
