@@ -12,3 +12,16 @@
 4. Nothing is extrapolated. A query outside the grid is reported.
 5. No event or pick goes missing from the catalog.
 6. One run uses one velocity model, even if the tables are loaded again after a crash.
+
+## Other rules
+- The library is asked about a query by itself twice before that part of the table is given up on. A crash then rules out every depth between the cell's two distances, and an impossible time rules out just the cell. The event carries on with its other picks.
+- A row is malformed unless it has one finite number for each depth. A negative time makes the cells around it unusable.
+- A table with bad nodes, or the wrong number of rows, is refused at the start, since its rows can't be matched with distances. Files whose names aren't plain ASCII ending in .tt are ignored.
+- A catalog or station line that can't be read, or a repeated ID or code, stops the run before any work, with its line number. A repeated pick counts twice.
+- Distances are great circles on a sphere of radius 6,371 km. Station elevations aren't used, and all picks have the same weight, so a wrong pick pulls its event with it.
+- An event needs travel times for 4 picks from 3 stations. A move has to keep that many, and more than half of those that it had. So an event that starts above or below the tables is kept.
+- Depth stays within the range that all of the event's tables cover. An event that ends on that edge says so in events.csv.
+- The residuals have settled when no move that's tried lowers their sum of squares by 0.01%. An event that reaches the limit on iterations is still moved if it fits no worse, and says so.
+- A pick that the moves of two iterations would take out of the tables no longer steers the search. It still counts in the final comparison and the reports.
+- A new location is rounded to 0.00001 degrees, a meter of depth and a millisecond before it's judged. Longitudes are read from -180 to 360, and new ones are written from -180 to 180, with times in UTC.
+- `outside_queries` counts the start and every location that was tried. skipped_picks.csv lists only the start and the revised location.
