@@ -1,4 +1,5 @@
 // These tests run the real main on a simulated machine, with the real C library.
+import sim
 import server/scenarios { CommandResult, check_all_or_nothing, read_file, run_command, write_file }
 
 const example_catalog: [u8] = embed "../example/catalog.txt"
@@ -80,6 +81,44 @@ test "an event that's stopped early says so" with scenarios {
     row = lines_of("new/events.csv")[1]
     expect row.starts_with("ev1,relocated,1,")
       and row.ends_with(",it reached the limit on iterations")
+  })
+}
+
+test "an event that ends at the edge of the tables says so" with scenarios {
+  with_example(() => {
+    // These picks were made from a depth of 60 km.
+    write_file(
+      "catalog",
+      """
+        event deep 2026-03-01T00:00:00Z 35.62 -117.67 30
+        pick RIDG P 2026-03-01T00:00:10.000Z
+        pick RIDG S 2026-03-01T00:00:17.143Z
+        pick COSO P 2026-03-01T00:00:12.621Z
+        pick TRON P 2026-03-01T00:00:11.319Z
+        pick JAWB P 2026-03-01T00:00:13.089Z
+        """,
+    )
+    expect run_command("{inputs} --out new").exit_code == 0
+    expect lines_of("new/catalog.txt")[0].ends_with(" 40")
+    expect lines_of("new/events.csv")[1].ends_with(",its depth is at the edge of the tables")
+  })
+}
+
+test "an impossible time is reported, and the results are still written" with scenarios {
+  with_example(() => {
+    sim.allow_panics(3)
+    write_file(
+      "catalog",
+      "event a 2026-03-01T00:00:00Z 35.72 -117.67 7\npick RIDG P 2026-03-01T00:00:03Z",
+    )
+    run = run_command("catalog stations testdata/damaged --out new")
+    expect run.exit_code == 1 and run.stdout == """
+      the library gives impossible times for P from 10 to 20 km, at depths of 5 to 10 km
+      1 event: 0 relocated, 1 kept, 1 pick skipped
+
+      """
+    expect lines_of("new/skipped_picks.csv")[1]
+      == "a,RIDG,P,start,11.119,7.000,the library gives an impossible time for this part of the table"
   })
 }
 
