@@ -1,6 +1,6 @@
 // A real crash of the library fails any test, so this wraps it and panics in its place, which looks
 // the same to a caller. test/ has the real crashes.
-import ./tables { Query, Reply, TableSet, Tables }
+import ./tables { Query, Reply, TableSet, Tables, TravelTime }
 
 // A panic while a shared value is being edited would end the test, so the count has its own port.
 pub port CallLog {
@@ -39,4 +39,34 @@ pub CrashingLibrary is Tables {
     CallLog.add_answered(queries)
     reply
   }
+}
+
+// Ways to be wrong that the port's own check can't see, since it doesn't know the grid.
+pub type Lie = no_time | wider_cell
+
+// Gives a wrong answer for the first table's cells that begin at a distance.
+pub data LyingLibrary { lie: Lie, near: F64 }
+
+pub LyingLibrary is Tables {
+  forward load, contents
+
+  fn interpolate(self, table_set: TableSet, queries: [Query]) -> Reply {
+    var reply = table_set.interpolate(queries)
+    for at, query in queries {
+      time = reply.times[at] else continue
+      if query.table == 0 and time.cell.near == @near { reply.times[at] = @lie.about(time) }
+    }
+
+    CallLog.add_answered(queries)
+    reply
+  }
+}
+
+fn Lie.about(self, take time: TravelTime) -> TravelTime? {
+  match self {
+    :no_time => return none
+    :wider_cell => time.cell.far += 1e-12
+  }
+
+  time
 }

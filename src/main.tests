@@ -1,6 +1,8 @@
 // These tests run the real main on a simulated machine, with the real C library.
 import sim
 import server/scenarios { CommandResult, check_all_or_nothing, read_file, run_command, write_file }
+import ./fake_library { CallLog, Calls, Lie, LyingLibrary }
+import ./tables { Tables }
 
 const example_catalog: [u8] = embed "../example/catalog.txt"
 const example_stations: [u8] = embed "../example/stations.txt"
@@ -120,6 +122,24 @@ test "an impossible time is reported, and the results are still written" with sc
     expect lines_of("new/skipped_picks.csv")[1]
       == "a,RIDG,P,start,11.119,7.000,the library gives an impossible time for this part of the table"
   })
+}
+
+test "an answer that doesn't match the grid is reported as damage too" with scenarios {
+  with CallLog = Calls {}, Tables = LyingLibrary { lie: each(Lie.all), near: 60.0 } {
+    scenarios.run(main, autostart: false, () => {
+      write_file("stations", example_stations)
+      write_file(
+        "catalog",
+        "event a 2026-03-01T00:00:00Z 36.2 -117.67 7\npick RIDG P 2026-03-01T00:00:11Z",
+      )
+      run = run_command("{inputs} --out new")
+      expect run.exit_code == 1 and run.stdout == """
+        the library gives impossible times for P from 60 to 70 km, at depths of 5 to 10 km
+        1 event: 0 relocated, 1 kept, 1 pick skipped
+
+        """
+    })
+  }
 }
 
 test "an empty catalog is relocated too" with scenarios {

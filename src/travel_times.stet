@@ -83,12 +83,12 @@ pub fn TravelTimes.look_up(edit self, queries: [Query]) -> List<Lookup> {
   for at, query in queries {
     if refusals[at] is some(refusal) {
       lookups.push(refusal)
-    } else if batch is :times(times) {
-      lookups.push(@verified(query, times[answered]))
-      answered += 1
-    } else {
-      lookups.push(@look_up_alone(query))
+      continue
     }
+
+    found = if batch is :times(times) { @verified(query, times[answered]) } else { none }
+    answered += 1
+    lookups.push(if found is some(time) { :found(time) } else { @look_up_alone(query) })
   }
 
   lookups
@@ -130,20 +130,21 @@ fn damage_at(query: Query, cell: CellIndex, fault: Fault) -> Damage {
 }
 
 // The port's own check can't see the grid, so it would pass a cell that's too wide.
-fn TravelTimes.verified(self, query: Query, answer: TravelTime?) -> Lookup {
-  claim is_faithful(result, query, @grids)
+fn TravelTimes.verified(self, query: Query, answer: TravelTime?) -> TravelTime? {
+  claim if result is some(time) { is_faithful(:found(time), query, @grids) }
 
-  index = @cell_of(query) else return :outside_grid
-  time = answer else return :failed(:wrong_answer)
+  index = try @cell_of(query)
+  time = try answer
   grid = @grids[query.table]
   is_grid_cell = time.cell.near == grid.distances[index.row]
     and time.cell.far == grid.distances[index.row + 1]
     and time.cell.top == grid.depths[index.column]
     and time.cell.bottom == grid.depths[index.column + 1]
-  if is_grid_cell { :found(time) } else { :failed(:wrong_answer) }
+  if is_grid_cell { time } else { none }
 }
 
-// After a batch has failed, this finds out whether one query was the cause.
+// Asks again about a query that its batch gave no time for, and notes the damage if it fails by
+// itself.
 fn TravelTimes.look_up_alone(edit self, query: Query) -> Lookup {
   claim identical(@grids, old @grids)
   claim if succeeds { is_faithful(result, query, @grids) }
@@ -153,7 +154,10 @@ fn TravelTimes.look_up_alone(edit self, query: Query) -> Lookup {
   var fault = Fault.crash
   for _ in 0..attempts {
     match @ask([query]) {
-      :times(times) => return @verified(query, times[0])
+      :times(times) => {
+        if @verified(query, times[0]) is some(time) { return :found(time) }
+        fault = :wrong_answer
+      }
       :failed(latest) => fault = latest
     }
   }

@@ -1,5 +1,5 @@
 import sim
-import ./fake_library { CallLog, Calls, CrashingLibrary }
+import ./fake_library { CallLog, Calls, CrashingLibrary, Lie, LyingLibrary }
 import ./synthetic { half_space }
 import ./tables { Tables }
 
@@ -69,12 +69,36 @@ test "an answer has to come from the grid's own cell" {
     tables.Cell { ..time.cell, top: 0.0 },
     tables.Cell { ..time.cell, bottom: 15.0 },
   )
-  Tables.interpolate.answer_next(Reply {
-    times: [TravelTime { ..time, cell }, none],
-    checksum: times.checksum,
-  })
+  wrong: TravelTime? = TravelTime { ..time, cell }
+
+  // The batch, and then each query twice by itself.
+  for answers in [[wrong, none][..], [wrong], [wrong], [none], [none]] {
+    Tables.interpolate.answer_next(Reply { times: answers, checksum: times.checksum })
+  }
 
   expect shown(times.look_up([p_at(45.0, 7.0), p_at(60.0)])) == "wrong_answer wrong_answer"
+}
+
+test "an answer that doesn't match the grid is damage, and isn't asked for again" {
+  var times = half_space()
+  with Tables = LyingLibrary { lie: each(Lie.all), near: 40.0 } {
+    for _ in 0..2 {
+      expect shown(times.look_up([p_at(30.0), p_at(45.0), p_at(60.0)])) == "5 wrong_answer 10"
+    }
+  }
+
+  expect CallLog.answered.count(query => query.distance == 45.0) == 3
+  expect times.damage_report().join("\n")
+    == "the library gives impossible times for P from 40 to 50 km, at depths of 0 to 2.5 km"
+}
+
+test "a wrong answer that doesn't come again costs nothing" {
+  var times = half_space()
+  for _ in 0..each(1, 2) {
+    Tables.interpolate.answer_next(Reply { times: [none], checksum: times.checksum })
+  }
+
+  expect shown(times.look_up([p_at(60.0)])) == "10" and times.damage_report().is_empty()
 }
 
 test "times from other tables are refused" {
