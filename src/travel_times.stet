@@ -172,9 +172,9 @@ type Answer = times(List<TravelTime?>) | failed(Fault)
 fn TravelTimes.ask(self, queries: [Query]) -> Answer {
   reply = tasks.isolated(() => @table_set.interpolate(queries)) catch _ {
     // "Ensures" is the runtime's name for a guarded claim that was false.
-    if runtime.last_stop()?.kind == "Ensures" { return :failed(:wrong_answer) }
+    fault: Fault = if runtime.last_stop()?.kind == "Ensures" { :wrong_answer } else { :crash }
     @reload()
-    return :failed(:crash)
+    return :failed(fault)
   }
 
   @check_same_tables(reply)
@@ -182,7 +182,8 @@ fn TravelTimes.ask(self, queries: [Query]) -> Answer {
 }
 
 // The first call after a crash loads the tables again. Making that call with no queries keeps a
-// failure to load from being taken for a malformed row.
+// failure to load from being taken for a malformed row. It follows an impossible time too, since
+// that reply's checksum was thrown away with it.
 fn TravelTimes.reload(self) {
   for _ in 0..attempts {
     reply = tasks.isolated(() => @table_set.interpolate([])) catch _ { continue }

@@ -107,6 +107,17 @@ test "times from other tables are refused" {
   expect times.look_up([p_at(60.0)]) fails TablesLost.changed
 }
 
+test "an impossible time from other tables isn't taken for damage" {
+  sim.allow_panics(3)
+  var times = half_space()
+  [:found(time)] = times.look_up([p_at(60.0)]) else panic("it's inside the grid")
+  other = times.checksum +% 1
+  impossible = Reply { times: [TravelTime { ..time, seconds: -1.0 }], checksum: other }
+  Tables.interpolate.answer_next(impossible)
+  Tables.interpolate.answer_next(Reply { times: [], checksum: other })
+  expect times.look_up([p_at(60.0)]) fails TablesLost.changed
+}
+
 test "a library that can't be started again isn't taken for a malformed row" {
   sim.allow_panics(3)
   var times = half_space()
