@@ -42,7 +42,7 @@ pub CrashingLibrary is Tables {
 }
 
 // Ways to be wrong that the port's own check can't see, since it doesn't know the grid.
-pub type Lie = no_time | wider_cell
+pub type Lie = no_time | wider_cell | other_times
 
 // Gives a wrong answer for the first table's cells that begin at a distance.
 pub data LyingLibrary { lie: Lie, near: F64 }
@@ -66,6 +66,10 @@ fn Lie.about(self, take time: TravelTime) -> TravelTime? {
   match self {
     :no_time => return none
     :wider_cell => time.cell.far += 1e-12
+    :other_times => {
+      time.seconds += 1.0
+      for edit corner in time.cell.corners { corner += 1.0 }
+    }
   }
 
   time

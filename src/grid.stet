@@ -1,8 +1,14 @@
-// The nodes of a travel-time table, in kilometers.
+// A travel-time table as it was loaded: its nodes in kilometers, and its times in seconds.
 
 pub type Axis = List<F64> where it.size >= 2 and every i in 1..it.size { it[i - 1] < it[i] }
 
-pub data Grid { phase: Text, distances: Axis, depths: Axis }
+// There's a row for each distance, with a time for each depth. A malformed row is empty.
+pub data Grid { phase: Text, distances: Axis, depths: Axis, rows: List<List<F64>> }
+  where rows.size == distances.size and rows.all(row => row.is_empty() or row.size == depths.size)
+
+// A cell of a grid: the nodes on each side, and the times at its four corners. Those are the near
+// side's top and bottom, and then the far side's.
+pub data Cell { near: F64, far: F64, top: F64, bottom: F64, corners: [F64; 4] }
 
 // A cell, by the positions of its nearer and shallower nodes.
 pub data CellIndex { row: Size, column: Size }
@@ -28,6 +34,20 @@ fn bracket(nodes: Axis, value: F64) -> Size? {
 // Returns none if the point is outside the grid.
 pub fn Grid.cell_at(self, distance: F64, depth: F64) -> CellIndex? {
   CellIndex { row: try bracket(@distances, distance), column: try bracket(@depths, depth) }
+}
+
+// Returns none if the cell touches a malformed row.
+pub fn Grid.cell(self, index: CellIndex) -> Cell? {
+  CellIndex { row, column } = index
+  (near_times, far_times) = (@rows[row], @rows[row + 1])
+  if near_times.is_empty() or far_times.is_empty() { return none }
+  Cell {
+    near: @distances[row],
+    far: @distances[row + 1],
+    top: @depths[column],
+    bottom: @depths[column + 1],
+    corners: [near_times[column], near_times[column + 1], far_times[column], far_times[column + 1]],
+  }
 }
 
 test "finds the interval around a value, and none beyond the ends" {

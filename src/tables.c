@@ -18,11 +18,15 @@ static Contents tables_TableSet_contents(TableSet *self) {
   Contents contents = {.checksum = set->checksum};
   for (size_t i = 0; i < set->count; i++) {
     const tt_table *table = &set->tables[i];
-    stet_push(&contents.grids, (Grid){
+    Grid grid = {
       .phase = stet_string(table->phase),
       .distances = {table->distances.nodes, table->distances.count},
       .depths = {table->depths.nodes, table->depths.count},
-    });
+    };
+    for (size_t row = 0; row < table->distances.count; row++) {
+      stet_push(&grid.rows, (F64List){table->rows[row], table->rows[row] ? table->depths.count : 0});
+    }
+    stet_push(&contents.grids, grid);
   }
   return contents;
 }

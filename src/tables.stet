@@ -1,7 +1,7 @@
 // The older C library in ttlib/, which runs in a process of its own. tables.c answers the port.
 import glue
 import grants
-import ./grid { Grid }
+import ./grid { Cell, Grid }
 
 // The tables that the library has loaded.
 pub foreign type TableSet
@@ -11,9 +11,6 @@ pub data Contents { grids: List<Grid>, checksum: u64 }
 
 // `table` is a position in `Contents.grids`.
 pub data Query { table: Size, distance: F64, depth: F64 }
-
-// A cell of a grid: the nodes on each side, and the times at its four corners.
-pub data Cell { near: F64, far: F64, top: F64, bottom: F64, corners: [F64; 4] }
 
 // The slopes are in seconds for each kilometer.
 pub data TravelTime { seconds: F64, distance_slope: F64, depth_slope: F64, cell: Cell }
@@ -30,7 +27,29 @@ pub fn TravelTime.is_sound_for(self, query: Query) -> Bool {
     and @cell.corners.all(corner => corner >= 0.0)
     and @cell.corners.any(corner => corner <= @seconds)
     and @cell.corners.any(corner => corner >= @seconds)
+    and @is_bilinear_at(query)
 }
+
+// How far rounding may take a result, as a share of the corners' sum and one more second. That's
+// about a thousand times what it really does.
+const rounding = 1e-12
+
+// The time and its slopes are what the corners give at this very point. A range alone would pass
+// the answer to another query in the same cell.
+fn TravelTime.is_bilinear_at(self, query: Query) -> Bool {
+  [near_top, near_bottom, far_top, far_bottom] = @cell.corners
+  (width, height) = (@cell.far - @cell.near, @cell.bottom - @cell.top)
+  (across, down) = ((query.distance - @cell.near) / width, (query.depth - @cell.top) / height)
+  (near, far) = (blend(near_top, near_bottom, down), blend(far_top, far_bottom, down))
+  (top, bottom) = (blend(near_top, far_top, across), blend(near_bottom, far_bottom, across))
+
+  slack = rounding * (1.0 + near_top + near_bottom + far_top + far_bottom)
+  (@seconds - blend(near, far, across)).abs() <= slack
+    and (@distance_slope * width - (far - near)).abs() <= slack
+    and (@depth_slope * height - (bottom - top)).abs() <= slack
+}
+
+fn blend(from: F64, to: F64, share: F64) -> F64 { from + share * (to - from) }
 
 pub port Tables {
   TableSet.load(folder: grants.Readable) -> TableSet fails glue.LibraryError

@@ -10,7 +10,9 @@ test "loads a table for each phase" {
 }
 
 test "a malformed row doesn't stop a table from loading" {
-  expect TableSet.load(grants.readable("testdata/damaged")).contents().grids.size == 1
+  [grid] = TableSet.load(grants.readable("testdata/damaged")).contents().grids else panic("just P")
+  expect grid.rows.map(row => row.size) == [3, 3, 3, 3, 3, 3, 0]
+  expect grid.rows[2] == [4.0, 5.0, -1.0]
 }
 
 test "only the same files give the same checksum" {
@@ -108,4 +110,33 @@ test "a time isn't sound outside its cell, or outside its corners' range" {
   expect not TravelTime { ..time, seconds: each(0.9, 4.1, F64.infinity() * 0.0) }.is_sound_for(
     query
   )
+}
+
+test "a time isn't sound unless it and its slopes are what the corners give at that point" {
+  cell = Cell { near: 0.0, far: 10.0, top: 5.0, bottom: 10.0, corners: [1.0, 2.0, 3.0, 8.0] }
+  time = TravelTime { seconds: 2.5, distance_slope: 0.4, depth_slope: 0.4, cell }
+  query = Query { table: 0, distance: 2.5, depth: 7.5 }
+  expect time.is_sound_for(query)
+
+  error = each(-1e-9, 1e-9, F64.infinity(), F64.nan())
+  expect not TravelTime { ..time, seconds: 2.5 + error }.is_sound_for(query)
+  expect not TravelTime { ..time, distance_slope: 0.4 + error }.is_sound_for(query)
+  expect not TravelTime { ..time, depth_slope: 0.4 + error }.is_sound_for(query)
+}
+
+type Share = F64 where 0.0 <= it <= 1.0
+
+// The port's check would panic.
+test "rounding never spoils a sound time, however uneven the table" (across: Share, down: Share) {
+  tables = TableSet.load(grants.readable("testdata/uneven"))
+  grid = tables.contents().grids[0]
+  for distance in points_between(grid.distances, across) {
+    for depth in points_between(grid.depths, down) {
+      expect time_at(tables, distance, depth) is not none
+    }
+  }
+}
+
+fn points_between(nodes: [F64], share: Share) -> List<F64> {
+  List.filled_by(nodes.size - 1, i => min(blend(nodes[i], nodes[i + 1], share), nodes[i + 1]))
 }

@@ -4,7 +4,7 @@ import grants
 import reopen
 import runtime
 import tasks
-import ./grid { CellIndex, Grid }
+import ./grid { Cell, CellIndex, Grid }
 import ./tables { Query, Reply, TableSet, TravelTime }
 
 // One crash may be bad luck, as when the library's process is killed. A query is only blamed once
@@ -45,8 +45,8 @@ pub fn TravelTimes.table_for(self, phase: Str) -> Size? {
   @grids.find_where(grid => grid.phase == phase)
 }
 
-// A query is called outside exactly if it is, and a time always comes from a cell whose sides are
-// neighboring nodes of the grid, on each side of the query.
+// A query is called outside exactly if it is, and a time always comes from the table's own cell
+// around the query.
 spec fn is_faithful(lookup: Lookup, query: Query, grids: [Grid]) -> Bool {
   if query.table >= grids.size { return false }
   grid = grids[query.table]
@@ -55,8 +55,10 @@ spec fn is_faithful(lookup: Lookup, query: Query, grids: [Grid]) -> Bool {
     :outside_grid => not is_inside
     :failed(_) => is_inside
     :found(time) => is_inside
-      and are_neighbors_around(grid.distances, time.cell.near, time.cell.far, query.distance)
-      and are_neighbors_around(grid.depths, time.cell.top, time.cell.bottom, query.depth)
+      and time.is_sound_for(query)
+      and any row in 0..grid.distances.size - 1 {
+        any column in 0..grid.depths.size - 1 { is_from_cell(time, query, grid, row, column) }
+      }
   }
 }
 
@@ -64,8 +66,27 @@ spec fn spans(nodes: [F64], value: F64) -> Bool {
   nodes.size >= 2 and nodes[0] <= value <= nodes[nodes.size - 1]
 }
 
-spec fn are_neighbors_around(nodes: [F64], low: F64, high: F64, value: F64) -> Bool {
-  low <= value <= high and any i in 0..nodes.size - 1 { nodes[i] == low and nodes[i + 1] == high }
+// The cell that begins at this row and column brackets the query, and is the one that the library
+// interpolated. The time isn't negative, and is within the range of the table's four times there.
+spec fn is_from_cell(time: TravelTime, query: Query, grid: Grid, row: Int, column: Int) -> Bool {
+  if not (0 <= row < grid.distances.size - 1 and 0 <= column < grid.depths.size - 1) {
+    return false
+  }
+
+  (near, far) = (grid.rows[row], grid.rows[row + 1])
+  if near.size != grid.depths.size or far.size != grid.depths.size { return false }
+
+  (a, b, c, d) = (near[column], near[column + 1], far[column], far[column + 1])
+  Cell { corners, .. } = time.cell
+  seconds = time.seconds
+  grid.distances[row] <= query.distance <= grid.distances[row + 1]
+    and grid.depths[column] <= query.depth <= grid.depths[column + 1]
+    and (time.cell.near, time.cell.far) == (grid.distances[row], grid.distances[row + 1])
+    and (time.cell.top, time.cell.bottom) == (grid.depths[column], grid.depths[column + 1])
+    and (corners[0], corners[1], corners[2], corners[3]) == (a, b, c, d)
+    and seconds >= 0.0
+    and (a <= seconds or b <= seconds or c <= seconds or d <= seconds)
+    and (a >= seconds or b >= seconds or c >= seconds or d >= seconds)
 }
 
 // Answers each query, in order.
@@ -76,19 +97,32 @@ pub fn TravelTimes.look_up(edit self, queries: [Query]) -> List<Lookup> {
       and every at in 0..queries.size { is_faithful(result[at], queries[at], @grids) }
   }
 
-  refusals = queries.map(query => @refusal(query))
-  batch = @ask(queries.filter(query => @refusal(query) is none))
-
-  var lookups = List<Lookup>(), answered = 0
+  // Each query that's worth asking has a position in the batch.
+  var asked = List<Query>(), positions = List<Size?>()
   for at, query in queries {
-    if refusals[at] is some(refusal) {
-      lookups.push(refusal)
-      continue
+    invariant positions.size == at
+    invariant every i in 0..at {
+      if positions[i] is some(n) { n < asked.size and identical(asked[n], queries[i]) }
     }
 
-    found = if batch is :times(times) { @verified(query, times[answered]) } else { none }
-    answered += 1
-    lookups.push(if found is some(time) { :found(time) } else { @look_up_alone(query) })
+    if @refusal(query) is none {
+      positions.push(asked.size)
+      asked.push(query)
+    } else {
+      positions.push(none)
+    }
+  }
+
+  batch = @ask(asked)
+  var lookups = List<Lookup>()
+  for at, query in queries {
+    if positions[at] is some(n)
+        and batch is :times(times)
+        and @verified(query, times[n]) is some(time) {
+      lookups.push(:found(time))
+    } else {
+      lookups.push(@look_up_alone(query))
+    }
   }
 
   lookups
@@ -129,22 +163,19 @@ fn damage_at(query: Query, cell: CellIndex, fault: Fault) -> Damage {
   }
 }
 
-// The port's own check can't see the grid, so it would pass a cell that's too wide.
+// The port's own check takes the library's word for the cell. This compares that with the table as
+// it was first loaded.
 fn TravelTimes.verified(self, query: Query, answer: TravelTime?) -> TravelTime? {
+  proved require if answer is some(time) { time.is_sound_for(query) }
+
   claim if result is some(time) { is_faithful(:found(time), query, @grids) }
 
-  index = try @cell_of(query)
   time = try answer
-  grid = @grids[query.table]
-  is_grid_cell = time.cell.near == grid.distances[index.row]
-    and time.cell.far == grid.distances[index.row + 1]
-    and time.cell.top == grid.depths[index.column]
-    and time.cell.bottom == grid.depths[index.column + 1]
-  if is_grid_cell { time } else { none }
+  cell = try @grids[query.table].cell(try @cell_of(query))
+  if time.cell == cell { time } else { none }
 }
 
-// Asks again about a query that its batch gave no time for, and notes the damage if it fails by
-// itself.
+// Answers a query that its batch gave no time for, and notes the damage if it fails by itself.
 fn TravelTimes.look_up_alone(edit self, query: Query) -> Lookup {
   claim identical(@grids, old @grids)
   claim if succeeds { is_faithful(result, query, @grids) }
@@ -170,6 +201,12 @@ fn TravelTimes.look_up_alone(edit self, query: Query) -> Lookup {
 type Answer = times(List<TravelTime?>) | failed(Fault)
 
 fn TravelTimes.ask(self, queries: [Query]) -> Answer {
+  claim if succeeds and result is :times(times) {
+    times.size == queries.size and every at in 0..queries.size {
+      if times[at] is some(time) { time.is_sound_for(queries[at]) }
+    }
+  }
+
   reply = tasks.isolated(() => @table_set.interpolate(queries)) catch _ {
     // "Ensures" is the runtime's name for a guarded claim that was false.
     fault: Fault = if runtime.last_stop()?.kind == "Ensures" { :wrong_answer } else { :crash }

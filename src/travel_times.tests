@@ -63,12 +63,17 @@ test "a negative time costs only the cells around it" {
 test "an answer has to come from the grid's own cell" {
   var times = half_space()
   [:found(time)] = times.look_up([p_at(45.0, 7.0)]) else panic("it's inside the grid")
-  cell = each(
-    tables.Cell { ..time.cell, near: 30.0 },
-    tables.Cell { ..time.cell, far: 60.0 },
-    tables.Cell { ..time.cell, top: 0.0 },
-    tables.Cell { ..time.cell, bottom: 15.0 },
-  )
+
+  // These are so nearly right that the port's own check passes them.
+  var cell = time.cell
+  match each(0..8) {
+    0 => cell.near -= 1e-12
+    1 => cell.far += 1e-12
+    2 => cell.top -= 1e-12
+    3 => cell.bottom += 1e-12
+    other => cell.corners[other - 4] += 1e-12
+  }
+
   wrong: TravelTime? = TravelTime { ..time, cell }
 
   // The batch, and then each query twice by itself.
