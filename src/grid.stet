@@ -13,16 +13,41 @@ pub data Cell { near: F64, far: F64, top: F64, bottom: F64, corners: [F64; 4] }
 // A cell, by the positions of its nearer and shallower nodes.
 pub data CellIndex { row: Size, column: Size }
 
-// Finds the first of the two neighboring nodes that bracket a value. Like the library, it puts a
-// value that's on a node in the interval that begins there, unless that's the last node.
+// The nodes at `i` and `i + 1` bracket the value. As in the library, a value that's on a node is in
+// the interval that begins there, unless that's the last node.
+pub spec fn is_in_interval(nodes: [F64], i: Int, value: F64) -> Bool {
+  0 <= i < nodes.size - 1
+    and nodes[i] <= value <= nodes[i + 1]
+    and (value < nodes[i + 1] or i + 1 == nodes.size - 1)
+}
+
+proof fn never_falls(nodes: Axis, low: Int, high: Int) {
+  require 0 <= low <= high < nodes.size
+  decreases high - low
+  claim nodes[low] <= nodes[high]
+
+  if low < high { never_falls(nodes, low, high - 1) }
+}
+
+// Finds the one interval that a value is in.
 fn bracket(nodes: Axis, value: F64) -> Size? {
   claim (result is not none) == (nodes[0] <= value <= nodes[nodes.size - 1])
-  claim if result is some(i) { i + 1 < nodes.size and nodes[i] <= value <= nodes[i + 1] }
+  claim if result is some(i) { is_in_interval(nodes, i, value) }
+  claim every i in 0..nodes.size {
+    if is_in_interval(nodes, i, value) { result == i }
+  }
+
+  prove every i in 0..nodes.size {
+    every j in i..nodes.size { nodes[i] <= nodes[j] }
+  } by {
+    never_falls(nodes, i, j)
+  }
 
   var low = 0, high = nodes.size - 1
   if not (nodes[low] <= value <= nodes[high]) { return none }
   while high - low > 1 {
     invariant 0 <= low < high < nodes.size and nodes[low] <= value <= nodes[high]
+    invariant value < nodes[high] or high == nodes.size - 1
 
     middle = low + (high - low) / 2
     if nodes[middle] <= value { low = middle } else { high = middle }

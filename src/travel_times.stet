@@ -4,8 +4,8 @@ import grants
 import reopen
 import runtime
 import tasks
-import ./grid { Cell, CellIndex, Grid }
-import ./tables { Query, Reply, TableSet, TravelTime }
+import ./grid { Cell, CellIndex, Grid, is_in_interval }
+import ./tables { Query, Reply, TableSet, Tables, TravelTime }
 
 // One crash may be bad luck, as when the library's process is killed. A query is only blamed once
 // it has failed this many times by itself.
@@ -36,6 +36,8 @@ pub type TravelTimes {
 
 // Only main's own task may call this.
 pub fn TravelTimes.load(folder: grants.Readable) -> TravelTimes {
+  claim if succeeds { not result.is_damaged() }
+
   table_set = reopen.after_crash(() => TableSet.load(folder))
   contents = table_set.contents()
   TravelTimes { table_set, checksum: contents.checksum, grids: contents.grids }
@@ -69,9 +71,8 @@ spec fn spans(nodes: [F64], value: F64) -> Bool {
 // The cell that begins at this row and column brackets the query, and is the one that the library
 // interpolated. The time isn't negative, and is within the range of the table's four times there.
 spec fn is_from_cell(time: TravelTime, query: Query, grid: Grid, row: Int, column: Int) -> Bool {
-  if not (0 <= row < grid.distances.size - 1 and 0 <= column < grid.depths.size - 1) {
-    return false
-  }
+  if not is_in_interval(grid.distances, row, query.distance) { return false }
+  if not is_in_interval(grid.depths, column, query.depth) { return false }
 
   (near, far) = (grid.rows[row], grid.rows[row + 1])
   if near.size != grid.depths.size or far.size != grid.depths.size { return false }
@@ -79,9 +80,7 @@ spec fn is_from_cell(time: TravelTime, query: Query, grid: Grid, row: Int, colum
   (a, b, c, d) = (near[column], near[column + 1], far[column], far[column + 1])
   Cell { corners, .. } = time.cell
   seconds = time.seconds
-  grid.distances[row] <= query.distance <= grid.distances[row + 1]
-    and grid.depths[column] <= query.depth <= grid.depths[column + 1]
-    and (time.cell.near, time.cell.far) == (grid.distances[row], grid.distances[row + 1])
+  (time.cell.near, time.cell.far) == (grid.distances[row], grid.distances[row + 1])
     and (time.cell.top, time.cell.bottom) == (grid.depths[column], grid.depths[column + 1])
     and (corners[0], corners[1], corners[2], corners[3]) == (a, b, c, d)
     and seconds >= 0.0
@@ -89,12 +88,49 @@ spec fn is_from_cell(time: TravelTime, query: Query, grid: Grid, row: Int, colum
     and (a >= seconds or b >= seconds or c >= seconds or d >= seconds)
 }
 
+// The library gave a true time for each query.
+spec fn is_right(answer: Answer, queries: [Query], grids: [Grid]) -> Bool {
+  :times(times) = answer else return false
+  times.size == queries.size and every at in 0..queries.size {
+    times[at] is some(time) and is_faithful(:found(time), queries[at], grids)
+  }
+}
+
+// The query is in this part of a table, and the library fails there in this way.
+spec fn is_blamed_on(damage: Damage, query: Query, fault: Fault, grids: [Grid]) -> Bool {
+  if damage.table != query.table or query.table >= grids.size { return false }
+  grid = grids[query.table]
+  is_in_interval(grid.distances, damage.row, query.distance) and match damage.column {
+    none => fault is :crash
+    some(column) => fault is :wrong_answer and is_in_interval(grid.depths, column, query.depth)
+  }
+}
+
+spec fn TravelTimes.has_given_up_on(self, query: Query, fault: Fault) -> Bool {
+  any damage in @damage { is_blamed_on(damage, query, fault, @grids) }
+}
+
+pub spec fn TravelTimes.is_damaged(self) -> Bool { @damage.size > 0 }
+
 // Answers each query, in order.
 pub fn TravelTimes.look_up(edit self, queries: [Query]) -> List<Lookup> {
   claim identical(@grids, old @grids)
   claim if succeeds {
     result.size == queries.size
       and every at in 0..queries.size { is_faithful(result[at], queries[at], @grids) }
+  }
+
+  // A query only fails in a part of a table that's recorded as damaged. That's never forgotten,
+  // and nothing is recorded while the library's answers are right.
+  claim if succeeds {
+    every at in 0..queries.size {
+      if result[at] is :failed(fault) { @has_given_up_on(queries[at], fault) }
+    }
+  }
+
+  claim every damage in old @damage { @damage.has(damage) }
+  claim if every TravelTimes.ask(_, batch) returned answer { is_right(answer, batch, @grids) } {
+    identical(@damage, old @damage)
   }
 
   // Each query that's worth asking has a position in the batch.
@@ -130,15 +166,18 @@ pub fn TravelTimes.look_up(edit self, queries: [Query]) -> List<Lookup> {
 
 // Says where the library has failed so far, in a line for each place.
 pub fn TravelTimes.damage_report(self) -> List<Text> {
+  claim result.size == @damage.size
+
   @damage.keys()
     .sorted_by(damage => (damage.table, damage.row, damage.column else -1))
-    .map(damage => {
-      grid = @grids[damage.table]
-      band = "{grid.phase} from {grid.distances[damage.row]} to {grid.distances[damage.row + 1]} km"
-      column = damage.column else return "the library crashes on {band}"
-      "the library gives impossible times for {band}, "
-        + "at depths of {grid.depths[column]} to {grid.depths[column + 1]} km"
-    })
+    .map(damage => describe(damage, @grids[damage.table]))
+}
+
+fn describe(damage: Damage, grid: Grid) -> Text {
+  band = "{grid.phase} from {grid.distances[damage.row]} to {grid.distances[damage.row + 1]} km"
+  column = damage.column else return "the library crashes on {band}"
+  "the library gives impossible times for {band}, "
+    + "at depths of {grid.depths[column]} to {grid.depths[column + 1]} km"
 }
 
 fn TravelTimes.cell_of(self, query: Query) -> CellIndex? {
@@ -148,6 +187,7 @@ fn TravelTimes.cell_of(self, query: Query) -> CellIndex? {
 // The answer to a query that the library shouldn't be asked.
 fn TravelTimes.refusal(self, query: Query) -> Lookup? {
   claim if result is some(lookup) { is_faithful(lookup, query, @grids) }
+  claim if result is some(:failed(fault)) { @has_given_up_on(query, fault) }
 
   cell = @cell_of(query) else return :outside_grid
   if @damage.has(damage_at(query, cell, :crash)) { return :failed(:crash) }
@@ -168,7 +208,8 @@ fn damage_at(query: Query, cell: CellIndex, fault: Fault) -> Damage {
 fn TravelTimes.verified(self, query: Query, answer: TravelTime?) -> TravelTime? {
   proved require if answer is some(time) { time.is_sound_for(query) }
 
-  claim if result is some(time) { is_faithful(:found(time), query, @grids) }
+  claim (result is not none) == (answer is some(time) and is_faithful(:found(time), query, @grids))
+  claim result is none or identical(result, answer)
 
   time = try answer
   cell = try @grids[query.table].cell(try @cell_of(query))
@@ -179,6 +220,19 @@ fn TravelTimes.verified(self, query: Query, answer: TravelTime?) -> TravelTime? 
 fn TravelTimes.look_up_alone(edit self, query: Query) -> Lookup {
   claim identical(@grids, old @grids)
   claim if succeeds { is_faithful(result, query, @grids) }
+  claim if succeeds and result is :failed(fault) { @has_given_up_on(query, fault) }
+  claim every damage in old @damage { @damage.has(damage) }
+
+  // New damage is where this query is, and takes two failures of it by itself.
+  claim every damage in @damage {
+    (old @damage).has(damage)
+      or (succeeds and result is :failed(fault) and is_blamed_on(damage, query, fault, @grids))
+  }
+
+  claim before TravelTimes.ask(_, batch) { identical(batch, [query][..]) }
+  claim identical(@damage, old @damage)
+    or (TravelTimes.ask.calls.size == 2
+      and every TravelTimes.ask(_, batch) returned answer { not is_right(answer, batch, @grids) })
 
   if @refusal(query) is some(refusal) { return refusal }
 
@@ -204,6 +258,13 @@ fn TravelTimes.ask(self, queries: [Query]) -> Answer {
   claim if succeeds and result is :times(times) {
     times.size == queries.size and every at in 0..queries.size {
       if times[at] is some(time) { time.is_sound_for(queries[at]) }
+    }
+  }
+
+  // The times are the library's, from this run's tables.
+  claim if succeeds and result is :times(times) {
+    any Tables.interpolate(_, asked) returned reply {
+      identical(asked, queries) and identical(reply.times, times) and reply.checksum == @checksum
     }
   }
 
