@@ -1,9 +1,9 @@
 // How well one hypocenter explains an event's picks.
 import ./catalog { Pick }
-import ./earth { Hypocenter, Route }
+import ./earth { Hypocenter, Place, Route }
 import ./least_squares { Equation, Vector }
 import ./stations { Stations }
-import ./tables { Query }
+import ./tables { Query, TravelTime }
 import ./travel_times { Lookup, TravelTimes }
 
 // Why a pick has no travel time.
@@ -25,18 +25,70 @@ pub data Reading { arrival: Moment, prediction: Prediction }
 // There's a reading for each of the event's picks, in order.
 pub data Fit { hypocenter: Hypocenter, readings: List<Reading> }
 
+// Each reading has its own pick's arrival, and the answer to that pick's own query from this
+// hypocenter.
+pub spec fn Fit.is_true_to(self, picks: [Pick], stations: Stations, times: TravelTimes) -> Bool {
+  @readings.size == picks.size and every at in 0..picks.size {
+    is_reading_of(@readings[at], picks[at], @hypocenter.place, @hypocenter.depth, stations, times)
+  }
+}
+
+spec fn is_reading_of(
+  reading: Reading,
+  pick: Pick,
+  place: Place,
+  depth: F64,
+  stations: Stations,
+  times: TravelTimes,
+) -> Bool {
+  if reading.arrival != pick.time { return false }
+  prediction = reading.prediction
+  station = stations.get(pick.station) else return prediction is :gap(:unknown_station)
+  table = times.grids.find_where(grid => grid.phase == pick.phase)
+    else return prediction is :gap(:no_table)
+  is_answer_to(
+    prediction,
+    Query { table, distance: place.route_to(station).distance, depth },
+    times,
+  )
+}
+
+spec fn is_answer_to(prediction: Prediction, query: Query, times: TravelTimes) -> Bool {
+  match prediction {
+    :ray(ray) => ray.table == query.table and any time: TravelTime {
+      identical(time.seconds, ray.seconds) and times.may_answer(query, :found(time))
+    }
+    :gap(:outside_grid) => times.may_answer(query, :outside_grid)
+    :gap(:library_crash) => times.may_answer(query, :failed(:crash))
+    :gap(:impossible_time) => times.may_answer(query, :failed(:wrong_answer))
+    :gap(:unknown_station | :no_table | :set_aside) => false
+  }
+}
+
 pub fn Fit.at(
   hypocenter: Hypocenter,
   picks: [Pick],
   stations: Stations,
   edit times: TravelTimes,
 ) -> Fit {
+  claim times.follows(old times)
   claim if succeeds {
-    identical(result.hypocenter, hypocenter) and result.readings.size == picks.size
+    identical(result.hypocenter, hypocenter) and result.is_true_to(picks, stations, times)
   }
 
   var readings = List<Reading>(), queries = List<Query>(), asked = List<(Size, Route)>()
   for at, pick in picks {
+    invariant readings.size == at and asked.size == queries.size
+    invariant every i in 0..at { readings[i].arrival == picks[i].time }
+    invariant every n in 0..asked.size {
+      asked[n].0 < at and is_query_of(queries[n], picks[asked[n].0], hypocenter, stations, times)
+    }
+
+    invariant every i in 0..at {
+      is_reading_of(readings[i], picks[i], hypocenter.place, hypocenter.depth, stations, times)
+        or any n in 0..asked.size { asked[n].0 == i }
+    }
+
     var gap = Gap.unknown_station
     if stations.get(pick.station) is some(station) {
       gap = :no_table
@@ -52,11 +104,31 @@ pub fn Fit.at(
   }
 
   for number, lookup in times.look_up(queries) {
+    invariant readings.size == picks.size
+    invariant every i in 0..picks.size { readings[i].arrival == picks[i].time }
+    invariant every i in 0..picks.size {
+      is_reading_of(readings[i], picks[i], hypocenter.place, hypocenter.depth, stations, times)
+        or any n in number..asked.size { asked[n].0 == i }
+    }
+
     (at, route) = asked[number]
     readings[at].prediction = predict(lookup, queries[number].table, route)
   }
 
   Fit { hypocenter, readings }
+}
+
+spec fn is_query_of(
+  query: Query,
+  pick: Pick,
+  hypocenter: Hypocenter,
+  stations: Stations,
+  times: TravelTimes,
+) -> Bool {
+  stations.get(pick.station) is some(station)
+    and times.grids.find_where(grid => grid.phase == pick.phase) == query.table
+    and identical(query.distance, hypocenter.place.route_to(station).distance)
+    and identical(query.depth, hypocenter.depth)
 }
 
 fn predict(lookup: Lookup, table: Size, route: Route) -> Prediction {

@@ -112,23 +112,26 @@ spec fn TravelTimes.has_given_up_on(self, query: Query, fault: Fault) -> Bool {
 
 pub spec fn TravelTimes.is_damaged(self) -> Bool { @damage.size > 0 }
 
+// The answer is true to the table, and a failure is in a part that's recorded as damaged.
+pub spec fn TravelTimes.may_answer(self, query: Query, lookup: Lookup) -> Bool {
+  is_faithful(lookup, query, @grids)
+    and if lookup is :failed(fault) { @has_given_up_on(query, fault) } else { true }
+}
+
+// The tables are the same, and no damage has been forgotten.
+pub spec fn TravelTimes.follows(self, earlier: TravelTimes) -> Bool {
+  identical(@grids, earlier.grids) and every damage in earlier.damage { @damage.has(damage) }
+}
+
 // Answers each query, in order.
 pub fn TravelTimes.look_up(edit self, queries: [Query]) -> List<Lookup> {
-  claim identical(@grids, old @grids)
+  claim @follows(old self)
   claim if succeeds {
     result.size == queries.size
-      and every at in 0..queries.size { is_faithful(result[at], queries[at], @grids) }
+      and every at in 0..queries.size { @may_answer(queries[at], result[at]) }
   }
 
-  // A query only fails in a part of a table that's recorded as damaged. That's never forgotten,
-  // and nothing is recorded while the library's answers are right.
-  claim if succeeds {
-    every at in 0..queries.size {
-      if result[at] is :failed(fault) { @has_given_up_on(queries[at], fault) }
-    }
-  }
-
-  claim every damage in old @damage { @damage.has(damage) }
+  // No damage is recorded while the library's answers are right.
   claim if every TravelTimes.ask(_, batch) returned answer { is_right(answer, batch, @grids) } {
     identical(@damage, old @damage)
   }
@@ -186,8 +189,7 @@ fn TravelTimes.cell_of(self, query: Query) -> CellIndex? {
 
 // The answer to a query that the library shouldn't be asked.
 fn TravelTimes.refusal(self, query: Query) -> Lookup? {
-  claim if result is some(lookup) { is_faithful(lookup, query, @grids) }
-  claim if result is some(:failed(fault)) { @has_given_up_on(query, fault) }
+  claim if result is some(lookup) { @may_answer(query, lookup) }
 
   cell = @cell_of(query) else return :outside_grid
   if @damage.has(damage_at(query, cell, :crash)) { return :failed(:crash) }
@@ -218,10 +220,8 @@ fn TravelTimes.verified(self, query: Query, answer: TravelTime?) -> TravelTime? 
 
 // Answers a query that its batch gave no time for, and notes the damage if it fails by itself.
 fn TravelTimes.look_up_alone(edit self, query: Query) -> Lookup {
-  claim identical(@grids, old @grids)
-  claim if succeeds { is_faithful(result, query, @grids) }
-  claim if succeeds and result is :failed(fault) { @has_given_up_on(query, fault) }
-  claim every damage in old @damage { @damage.has(damage) }
+  claim @follows(old self)
+  claim if succeeds { @may_answer(query, result) }
 
   // New damage is where this query is, and takes two failures of it by itself.
   claim every damage in @damage {
