@@ -152,12 +152,25 @@ fn predict(lookup: Lookup, table: Size, route: Route) -> Prediction {
 
 // The same fit, as if the picks at some positions had no travel times.
 pub fn Fit.without(self, is_set_aside: fn(Size) -> Bool) -> Fit {
+  claim identical(result.hypocenter, @hypocenter) and result.readings.size == @readings.size
+  claim every at in 0..@readings.size {
+    if is_set_aside(at) {
+      not result.has_time(at)
+    } else {
+      identical(result.readings[at], @readings[at])
+    }
+  }
+
   var rest = copy self
   for at in 0..@readings.size {
     if is_set_aside(at) { rest.readings[at].prediction = :gap(:set_aside) }
   }
 
   rest
+}
+
+pub spec fn Fit.has_time(self, at: Int) -> Bool {
+  0 <= at < @readings.size and @readings[at].prediction is :ray(_)
 }
 
 pub fn Fit.gap(self, at: Size) -> Gap? {
@@ -188,6 +201,8 @@ pub fn Fit.equations(self) -> List<Equation> {
 
 // The positions of the picks that have a travel time in both fits.
 pub fn Fit.shared_picks(self, other: Fit) -> List<Size> {
+  claim result == range_list(0, @readings.size).filter(at => @has_time(at) and other.has_time(at))
+
   var shared = List<Size>()
   for at in 0..@readings.size {
     if @gap(at) is none and other.gap(at) is none { shared.push(at) }

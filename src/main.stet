@@ -6,8 +6,9 @@ import io
 import system
 import ./catalog { Catalog }
 import ./fields { BadLine }
-import ./relocation { IterationLimit, Outcome, relocate }
+import ./relocation { Outcome, relocate }
 import ./reports { Results }
+import ./search { IterationLimit }
 import ./stations
 import ./travel_times { TravelTimes }
 

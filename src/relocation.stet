@@ -2,7 +2,7 @@
 import ./catalog { Event, Pick }
 import ./earth { Hypocenter }
 import ./fit { Fit, sum_of_squares }
-import ./search { Search, are_comparable, depth_limits }
+import ./search { IterationLimit, Search, are_comparable, depth_limits, share_enough_picks }
 import ./stations { Stations }
 import ./travel_times { TravelTimes }
 
@@ -33,8 +33,6 @@ spec fn fits_no_worse(end: Fit, start: Fit) -> Bool {
     and sum_of_squares(end, end, count) <= sum_of_squares(start, start, count)
 }
 
-pub type IterationLimit = Int where it >= 1
-
 pub fn relocate(
   event: Event,
   stations: Stations,
@@ -45,10 +43,10 @@ pub fn relocate(
 
   start = Fit.at(event.hypocenter, event.picks, stations, edit times)
   can_move = are_comparable(start, start, event.picks)
-
-  var search = Search.from(start)
-  while can_move and not search.is_settled and search.iterations < max_iterations {
-    search.iterate(event.picks, stations, edit times)
+  search = if can_move {
+    Search.run(start, event.picks, stations, edit times, max_iterations)
+  } else {
+    Search.from(start)
   }
 
   verdict: Verdict = if not can_move {
@@ -59,7 +57,7 @@ pub fn relocate(
     judge(start, search.fit, event.picks)
   }
 
-  (top, bottom) = depth_limits(search.fit, times)
+  (top, bottom) = depth_limits(search.fit, times.grids)
   depth = search.fit.hypocenter.depth
   Outcome {
     start,
@@ -75,7 +73,10 @@ pub fn relocate(
 // So the end is compared with the start, both on the picks that they share and on all that each
 // has.
 fn judge(start: Fit, end: Fit, picks: [Pick]) -> Verdict {
-  claim (result is :moved(_)) == (are_comparable(start, end, picks) and fits_no_worse(end, start))
+  proved require start.readings.size == picks.size
+
+  claim (result is :moved(_))
+    == (share_enough_picks(start, end, picks) and fits_no_worse(end, start))
   claim if result is :moved(fit) { identical(fit, end) }
 
   if not are_comparable(start, end, picks) { return :kept(:loses_picks) }

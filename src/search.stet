@@ -2,7 +2,8 @@
 import time
 import ./catalog { Pick }
 import ./earth { Hypocenter, Place }
-import ./fit { Fit }
+import ./fit { Fit, sum_of_squares }
+import ./grid { Grid }
 import ./least_squares { NormalEquations, Vector }
 import ./stations { Stations }
 import ./travel_times { TravelTimes }
@@ -33,21 +34,100 @@ pub type Search {
   losses: Map<Size, Int> = Map(),
 }
 
+pub type IterationLimit = Int where it >= 1
+
 pub fn Search.from(start: Fit) -> Search {
   Search { fit: start, outside_queries: start.count_outside() }
 }
 
+// Iterates until the residuals settle, or the limit is reached.
+pub fn Search.run(
+  start: Fit,
+  picks: [Pick],
+  stations: Stations,
+  edit times: TravelTimes,
+  max_iterations: IterationLimit,
+) -> Search {
+  proved require start.is_true_to(picks, stations, times)
+
+  claim times.follows(old times)
+  claim if succeeds { result.fit.is_true_to(picks, stations, times) }
+  claim if succeeds and result.iterations == 0 { identical(result.fit, start) }
+
+  // No iteration is repeated or skipped. The one call that isn't counted finds that it has settled.
+  claim before Search.iterate(search, _, _, _) {
+    search.iterations == Search.iterate.calls.size and not search.is_settled
+  }
+
+  claim if succeeds {
+    Search.iterate.calls.size == result.iterations + Int(result.is_settled)
+      and 0 <= result.iterations <= max_iterations
+      and result.is_settled == (result.iterations < max_iterations)
+  }
+
+  var search = Search.from(start)
+  while not search.is_settled and search.iterations < max_iterations {
+    invariant times.follows(old times) and search.fit.is_true_to(picks, stations, times)
+    invariant Search.iterate.calls.size == search.iterations + Int(search.is_settled)
+    invariant 0 <= search.iterations
+      and search.iterations + Int(search.is_settled) <= max_iterations
+    invariant if search.iterations == 0 { identical(search.fit, start) }
+
+    search.iterate(picks, stations, edit times)
+  }
+
+  search
+}
+
+// The fit without the picks that no longer steer the search.
+fn Search.steering_fit(self) -> Fit { @fit.without(at => (@losses.get(at) else 0) >= max_losses) }
+
+// The sum of squared residuals falls by 0.01%, on enough picks.
+spec fn improves_on(next: Fit, current: Fit, picks: [Pick]) -> Bool {
+  opaque
+  share_enough_picks(current, next, picks)
+    and sum_of_squares(next, current, picks.size)
+      < sum_of_squares(current, next, picks.size) * (1.0 - 1e-4)
+}
+
 // Makes the first move that lowers the residuals, or finds that they've settled.
 pub fn Search.iterate(edit self, picks: [Pick], stations: Stations, edit times: TravelTimes) {
+  proved require @fit.readings.size == picks.size
+
+  claim times.follows(old times)
+
   // Whatever the library does, an iteration is either finished and counted once, or leaves no mark.
   claim @iterations == old @iterations + 1
     or (@iterations == old @iterations and identical(@fit, old @fit))
   claim if succeeds { @iterations == old @iterations + 1 or @is_settled }
   claim if fails { @iterations == old @iterations }
 
-  current = @fit.without(at => (@losses.get(at) else 0) >= max_losses)
+  // One that's counted ends on a better fit of the same picks, and doesn't end the search.
+  spec steering = (old @steering_fit())
+  claim if @iterations > old @iterations {
+    @fit.is_true_to(picks, stations, times)
+      and improves_on(@fit, steering, picks)
+      and @is_settled == old @is_settled
+  }
+
+  // The search only settles once every candidate has been tried, and none is better.
+  spec places = candidates(steering, (old times).grids)
+  claim before Fit.at(place, _, _, _) {
+    Fit.at.calls.size < places.size and identical(place, places[Fit.at.calls.size])
+  }
+
+  claim if succeeds and @iterations == old @iterations {
+    Fit.at.calls.size == places.size
+      and every Fit.at(_, _, _, _) returned trial {
+        if with_best_origin(trial, steering) is some(next) {
+          not improves_on(next, steering, picks)
+        }
+      }
+  }
+
+  current = @steering_fit()
   var better: Fit? = none, lost = Set<Size>()
-  for candidate in candidates(current, times) {
+  for candidate in candidates(current, times.grids) {
     trial = Fit.at(candidate, picks, stations, edit times)
     @outside_queries += trial.count_outside()
     if not are_comparable(current, trial, picks) { continue }
@@ -69,22 +149,72 @@ pub fn Search.iterate(edit self, picks: [Pick], stations: Stations, edit times: 
   }
 }
 
+// Both fits have times for 4 picks from 3 stations, which are more than half of those that the
+// first has times for.
+pub spec fn share_enough_picks(before: Fit, after: Fit, picks: [Pick]) -> Bool {
+  opaque
+  positions = range_list(0, picks.size)
+  shared = positions.filter(at => before.has_time(at) and after.has_time(at))
+  shared.size >= 4
+    and shared.size * 2 > positions.count(at => before.has_time(at))
+    and has_three_different(shared.map(at => picks[at].station.bytes))
+}
+
+spec fn has_three_different(codes: [[u8]]) -> Bool {
+  any a in codes {
+    any b in codes {
+      any c in codes { a != b and b != c and a != c }
+    }
+  }
+}
+
 // Two fits are compared on the picks that they share. Those have to be enough to fix a location,
 // and most of what there was, or an event could look better just by leaving its picks outside the
 // grid.
 pub fn are_comparable(before: Fit, after: Fit, picks: [Pick]) -> Bool {
+  proved require before.readings.size == picks.size
+
+  claim result == share_enough_picks(before, after, picks)
+
   shared = before.shared_picks(after)
   shared.size >= min_picks
     and shared.size * 2 > before.shared_picks(before).size
-    and Set.of(shared.map(at => picks[at].station[..])).size >= min_stations
+    and are_enough_stations(shared.map(at => picks[at].station.bytes))
+}
+
+fn are_enough_stations(codes: [[u8]]) -> Bool {
+  claim result == has_three_different(codes)
+
+  different = Set.of(codes)
+  spec keys = different.keys()
+  prove if keys.size >= 3 {
+    codes.has(keys[0])
+      and codes.has(keys[1])
+      and codes.has(keys[2])
+      and keys[0] != keys[1]
+      and keys[1] != keys[2]
+      and keys[0] != keys[2]
+  }
+
+  prove every a in codes {
+    every b in codes {
+      every c in codes {
+        if a != b and b != c and a != c { keys.size >= 3 }
+      }
+    }
+  } by {
+    pigeonhole([a, b, c], code => code, keys)
+  }
+
+  different.size >= min_stations
 }
 
 // The shallowest and the deepest that an event can be, in all of the tables that its picks use.
-pub fn depth_limits(fit: Fit, times: TravelTimes) -> (F64, F64) {
+pub fn depth_limits(fit: Fit, grids: [Grid]) -> (F64, F64) {
   var top = -F64.infinity(), bottom = F64.infinity()
   for reading in fit.readings {
     :ray(ray) = reading.prediction else continue
-    depths = times.grids[ray.table].depths
+    depths = grids[ray.table].depths
     (top, bottom) = (max(top, depths[0]), min(bottom, depths[depths.size - 1]))
   }
 
@@ -92,9 +222,9 @@ pub fn depth_limits(fit: Fit, times: TravelTimes) -> (F64, F64) {
 }
 
 // The places to try, best first. They all have the old origin time.
-fn candidates(fit: Fit, times: TravelTimes) -> List<Hypocenter> {
+fn candidates(fit: Fit, grids: [Grid]) -> List<Hypocenter> {
   equations = NormalEquations.of(fit.equations())
-  (top, bottom) = depth_limits(fit, times)
+  (top, bottom) = depth_limits(fit, grids)
   depth = fit.hypocenter.depth
 
   // A table's slope jumps at each depth node, and no move that changes the depth may get past that.
@@ -124,6 +254,13 @@ fn moved(from: Hypocenter, move: Vector, top: F64, bottom: F64) -> Hypocenter {
 // Shifts the origin time, to the nearest millisecond, so that the residuals of the shared picks
 // average zero. Returns none if a catalog couldn't hold that time.
 fn with_best_origin(take trial: Fit, current: Fit) -> Fit? {
+  claim if result is some(next) {
+    identical(next.readings, (old trial).readings) and identical(next.hypocenter, Hypocenter {
+      ..(old trial).hypocenter,
+      origin: next.hypocenter.origin,
+    })
+  }
+
   residuals = trial.shared_picks(current).filter_map(at => trial.residual(at))
   shift = try Duration.from_float_seconds(least_squares.mean(residuals))
   origin = (trial.hypocenter.origin + shift + 500us).round_down(1ms)
