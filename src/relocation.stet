@@ -16,8 +16,10 @@ pub table Reason  | message: Str {
 
 pub type Verdict = moved(Fit) | kept(Reason)
 
+// `end` is where the search ended, whether or not the event was moved there.
 pub type Outcome {
   pub readonly start: Fit,
+  end: ProofOnly<Fit>,
   pub readonly verdict: Verdict,
   pub readonly iterations: Int,
   pub readonly outside_queries: Int,
@@ -25,6 +27,32 @@ pub type Outcome {
   pub readonly is_at_depth_limit: Bool,
 }
   claim if @verdict is :moved(end) { fits_no_worse(end, @start) }
+
+// The outcome is this event's own, and its verdict gives the true reason.
+pub spec fn Outcome.is_true_to(self, event: Event, stations: Stations, times: TravelTimes) -> Bool {
+  picks = event.picks
+  can_move = share_enough_picks(@start, @start, picks)
+  identical(@start.hypocenter, event.hypocenter)
+    and @start.is_true_to(picks, stations, times)
+    and @end.is_true_to(picks, stations, times)
+    and match @verdict {
+      :kept(:too_few_picks) => not can_move and @iterations == 0
+      :kept(:no_better_move) => can_move and @iterations == 0 and not @ran_out_of_iterations
+      else => can_move and @iterations > 0 and is_fair(@verdict, @start, @end, picks)
+    }
+}
+
+// The verdict that's due to a search that has left its start.
+spec fn is_fair(verdict: Verdict, start: Fit, end: Fit, picks: [Pick]) -> Bool {
+  match verdict {
+    :moved(fit) =>
+      identical(fit, end) and share_enough_picks(start, end, picks) and fits_no_worse(end, start)
+    :kept(:would_fit_worse) =>
+      share_enough_picks(start, end, picks) and not fits_no_worse(end, start)
+    :kept(:loses_picks) => not share_enough_picks(start, end, picks)
+    :kept(:too_few_picks | :no_better_move) => false
+  }
+}
 
 spec fn fits_no_worse(end: Fit, start: Fit) -> Bool {
   count = start.readings.size
@@ -39,7 +67,21 @@ pub fn relocate(
   edit times: TravelTimes,
   max_iterations: IterationLimit,
 ) -> Outcome {
-  claim if succeeds { identical(result.start.hypocenter, event.hypocenter) }
+  claim times.follows(old times)
+  claim if succeeds { result.is_true_to(event, stations, times) }
+
+  // An event with enough picks is searched for once, and the outcome has that search's results.
+  claim Search.run.calls.size <= 1
+  claim if succeeds and result.verdict is not :kept(:too_few_picks) {
+    any Search.run(start, _, _, _, limit) returned search {
+      identical(start, result.start)
+        and limit == max_iterations
+        and identical(search.fit, result.end)
+        and search.iterations == result.iterations
+        and search.outside_queries == result.outside_queries
+        and search.is_settled != result.ran_out_of_iterations
+    }
+  }
 
   start = Fit.at(event.hypocenter, event.picks, stations, edit times)
   can_move = are_comparable(start, start, event.picks)
@@ -61,6 +103,7 @@ pub fn relocate(
   depth = search.fit.hypocenter.depth
   Outcome {
     start,
+    end: proof_only(search.fit),
     is_at_depth_limit: verdict is :moved(_) and (depth == top or depth == bottom),
     verdict,
     iterations: search.iterations,
@@ -75,9 +118,7 @@ pub fn relocate(
 fn judge(start: Fit, end: Fit, picks: [Pick]) -> Verdict {
   proved require start.readings.size == picks.size
 
-  claim (result is :moved(_))
-    == (share_enough_picks(start, end, picks) and fits_no_worse(end, start))
-  claim if result is :moved(fit) { identical(fit, end) }
+  claim is_fair(result, start, end, picks)
 
   if not are_comparable(start, end, picks) { return :kept(:loses_picks) }
   is_no_worse =
