@@ -14,11 +14,41 @@ pub data Event { id: Text, line: Size, hypocenter: Hypocenter, picks: List<Pick>
 
 // The lines are kept so that the revised catalog can have everything else that was in them.
 pub type Catalog { pub readonly lines: List<Text>, pub readonly events: List<Event> }
+  // The events are in the file's order, and each knows the line that it was read from.
+  claim every at in 0..@events.size {
+    every later in at + 1..@events.size { @events[at].line < @events[later].line }
+  }
+  claim every event in @events { was_read_from(event, @lines) }
+
+spec fn was_read_from(event: Event, lines: [Text]) -> Bool {
+  event.line < lines.size
+    and identical(hypocenter_on(lines[event.line], event.id), some(event.hypocenter))
+}
 
 pub fn Catalog.read(text: Str) -> Catalog {
+  claim if succeeds { result.lines == fields.lines(text) }
+  claim if succeeds {
+    every at, line in result.lines {
+      if fields.words(line) is ["event", ..] {
+        any event in result.events { event.line == at }
+      }
+    }
+  }
+
   lines = fields.lines(text)
   var events = List<Event>(), ids = Set<Text>()
   for at, line in lines {
+    invariant every i in 0..at {
+      if fields.words(lines[i]) is ["event", ..] {
+        any event in events { event.line == i }
+      }
+    }
+
+    invariant every event in events { event.line < at and was_read_from(event, lines) }
+    invariant every i in 0..events.size {
+      every later in i + 1..events.size { events[i].line < events[later].line }
+    }
+
     add_line(edit events, edit ids, at, line) catch problem {
       fail BadLine { number: at + 1, problem }
     }
@@ -33,12 +63,7 @@ fn add_line(edit events: List<Event>, edit ids: Set<Text>, at: Size, line: Str) 
     ["event", id, origin, latitude, longitude, depth, ..] => {
       if ids.has(id) { fail Problem.repeated_event }
       ids.add(id)
-      hypocenter = Hypocenter {
-        origin: time.parse(origin) else fail Problem.bad_time,
-        place: fields.read_place(latitude, longitude),
-        depth: depth.to_float() else fail Problem.bad_depth,
-      }
-
+      hypocenter = read_hypocenter(origin, latitude, longitude, depth)
       events.push(Event { id, line: at, hypocenter, picks: [] })
     }
     ["pick", station, phase, arrival, ..] => {
@@ -55,6 +80,21 @@ fn add_line(edit events: List<Event>, edit ids: Set<Text>, at: Size, line: Str) 
   }
 }
 
+fn read_hypocenter(origin: Str, latitude: Str, longitude: Str, depth: Str) -> Hypocenter {
+  Hypocenter {
+    origin: time.parse(origin) else fail Problem.bad_time,
+    place: fields.read_place(latitude, longitude),
+    depth: depth.to_float() else fail Problem.bad_depth,
+  }
+}
+
+// What a reader would get from a line. Returns none unless it's that event's line.
+pub fn hypocenter_on(line: Str, id: Str) -> Hypocenter? {
+  ["event", name, origin, latitude, longitude, depth, ..] = fields.words(line) else return none
+  if name != id { return none }
+  read_hypocenter(origin, latitude, longitude, depth) catch _ { return none }
+}
+
 // The lines of the revised catalog. `moves` has each event's new hypocenter, if it has one.
 pub fn Catalog.revised_lines(self, moves: [Hypocenter?]) -> List<Text> {
   require moves.size == @events.size
@@ -64,6 +104,15 @@ pub fn Catalog.revised_lines(self, moves: [Hypocenter?]) -> List<Text> {
   claim every line in 0..@lines.size {
     result[line] == @lines[line]
       or any at in 0..@events.size { @events[at].line == line and moves[at] is not none }
+  }
+
+  // A moved event's line reads back as that event, at its own new hypocenter.
+  claim every at, event in @events {
+    if moves[at] is some(moved) {
+      hypocenter_on(result[event.line], event.id) == moved
+    } else {
+      result[event.line] == @lines[event.line]
+    }
   }
 
   var revised = copy @lines
@@ -77,10 +126,14 @@ pub fn Catalog.revised_lines(self, moves: [Hypocenter?]) -> List<Text> {
 }
 
 // Numbers are written with all of their digits, so the catalog has the very location that was
-// tried.
+// tried. Nothing is proved about printing a float, so each line is read back.
 fn event_line(id: Str, moved: Hypocenter, old_line: Str) -> Text {
+  claim hypocenter_on(result, id) == moved
+
   location = "{moved.place.latitude} {moved.place.longitude} {moved.depth}"
-  "event {id} {time.format(moved.origin)} {location}{after_depth(old_line)}"
+  line = "event {id} {time.format(moved.origin)} {location}{after_depth(old_line)}"
+  if hypocenter_on(line, id) != moved { panic("a revised line doesn't read back") }
+  line
 }
 
 const words_through_depth = 6

@@ -1,3 +1,5 @@
+import sim
+import tasks
 import ./earth { Place }
 
 const sample = """
@@ -53,6 +55,20 @@ test "a revised location reads back exactly" (latitude: Degrees, longitude: Degr
 
   revised = Catalog.read(sample).revised_lines([hypocenter, none]).join("\n")
   expect Catalog.read(revised).events[0].hypocenter == hypocenter
+}
+
+test "a location that wouldn't read back is never written" {
+  sim.allow_panics(1)
+  catalog = Catalog.read(sample)
+  unreadable = each(
+    Hypocenter { ..moved(), depth: F64.nan() },
+    Hypocenter { ..moved(), place: Place { latitude: 90.1, longitude: 0.0 } },
+    Hypocenter { ..moved(), origin: Moment.from_ms(time.max_millis) + 1s },
+  )
+  expect tasks.isolated(() => catalog.revised_lines([unreadable, none])) fails tasks.StopReport {
+    reason: :panic,
+    ..,
+  }
 }
 
 fn problem_after_event(line: Str) -> Problem? {
