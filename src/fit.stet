@@ -173,6 +173,12 @@ pub spec fn Fit.has_time(self, at: Int) -> Bool {
   0 <= at < @readings.size and @readings[at].prediction is :ray(_)
 }
 
+pub spec fn Fit.has_library_fault(self) -> Bool {
+  any reading in @readings {
+    reading.prediction is :gap(:library_crash | :impossible_time)
+  }
+}
+
 pub fn Fit.gap(self, at: Size) -> Gap? {
   if @readings[at].prediction is :gap(gap) { gap } else { none }
 }

@@ -6,7 +6,7 @@ import io
 import system
 import ./catalog { Catalog }
 import ./fields { BadLine }
-import ./relocation { Outcome, relocate }
+import ./relocation { relocate_all }
 import ./reports { Results }
 import ./search { IterationLimit }
 import ./stations
@@ -69,6 +69,16 @@ fn save(folder: Path, files: [(Text, Text)]) {
 }
 
 fn run(options: Options) -> Exit {
+  // A run is only called clean if its results are saved and the library has no damage to report.
+  claim if succeeds {
+    save returned _
+      and any Results.damage_report(_) returned damage {
+        result == if damage.is_empty() { Exit.done } else { Exit.damaged_tables }
+      }
+  }
+
+  claim if fails Failure { exit: :bad_input, .. } { save never called }
+
   catalog = read_input(options.catalog, text => Catalog.read(text))
   network = read_input(options.stations, text => stations.read(text))
   check_unused(options.out)
@@ -76,18 +86,13 @@ fn run(options: Options) -> Exit {
     fail bad_input("{options.tables.text()}: {e.message}")
   }
 
-  var outcomes = List<Outcome>()
-  for event in catalog.events {
-    outcome = relocate(event, network, edit times, options.max_iterations) catch lost {
-      fail bad_input("{options.tables.text()}: {lost.message}")
-    }
-
-    outcomes.push(outcome)
+  outcomes = relocate_all(catalog.events, network, edit times, options.max_iterations) catch lost {
+    fail bad_input("{options.tables.text()}: {lost.message}")
   }
 
-  results = Results { catalog, stations: network, outcomes }
+  results = Results.of(catalog, network, times, outcomes)
   save(options.out.path(), [
-    ("catalog.txt", results.revised_catalog()),
+    ("catalog.txt", results.revised_lines().join("\n")),
     ("events.csv", results.event_table()),
     ("stations.csv", results.station_table()),
     ("skipped_picks.csv", results.skipped_pick_table()),
@@ -95,7 +100,7 @@ fn run(options: Options) -> Exit {
     fail Failure { exit: :lost_output, message: "can't save the results: {e.operator_message()}" }
   }
 
-  damage = times.damage_report()
+  damage = results.damage_report()
   for line in damage { Console.print(line) }
   Console.print(results.summary())
   if damage.is_empty() { :done } else { :damaged_tables }

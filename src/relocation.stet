@@ -61,7 +61,37 @@ spec fn fits_no_worse(end: Fit, start: Fit) -> Bool {
     and sum_of_squares(end, end, count) <= sum_of_squares(start, start, count)
 }
 
-pub fn relocate(
+// There's an outcome for each event, in order.
+pub spec fn are_outcomes_of(
+  outcomes: [Outcome],
+  events: [Event],
+  stations: Stations,
+  times: TravelTimes,
+) -> Bool {
+  outcomes.size == events.size
+    and every at in 0..events.size { outcomes[at].is_true_to(events[at], stations, times) }
+}
+
+pub fn relocate_all(
+  events: [Event],
+  stations: Stations,
+  edit times: TravelTimes,
+  max_iterations: IterationLimit,
+) -> List<Outcome> {
+  claim times.follows(old times)
+  claim if succeeds { are_outcomes_of(result, events, stations, times) }
+
+  var outcomes = List<Outcome>()
+  for at, event in events {
+    invariant times.follows(old times) and are_outcomes_of(outcomes, events[..at], stations, times)
+
+    outcomes.push(relocate(event, stations, edit times, max_iterations))
+  }
+
+  outcomes
+}
+
+fn relocate(
   event: Event,
   stations: Stations,
   edit times: TravelTimes,

@@ -1,17 +1,59 @@
 // What a run writes.
 import csv
-import ./catalog { Catalog, Event }
+import ./catalog { Catalog, Event, hypocenter_on }
 import ./fit { Fit }
 import ./least_squares { mean }
-import ./relocation { Outcome }
+import ./relocation { Outcome, are_outcomes_of }
 import ./stations { Stations }
+import ./travel_times { TravelTimes }
 
-// There's an outcome for each of the catalog's events, in order.
-pub data Results { catalog: Catalog, stations: Stations, outcomes: List<Outcome> }
-  where outcomes.size == catalog.events.size
+pub type Results {
+  catalog: Catalog,
+  stations: Stations,
+  times: TravelTimes,
+  outcomes: List<Outcome>,
+}
+  claim are_outcomes_of(@outcomes, @catalog.events, @stations, @times)
 
-pub fn Results.revised_catalog(self) -> Text {
-  @catalog.revised_lines(@outcomes.map(outcome => outcome.new_hypocenter())).join("\n")
+pub fn Results.of(
+  take catalog: Catalog,
+  take stations: Stations,
+  take times: TravelTimes,
+  take outcomes: List<Outcome>,
+) -> Results {
+  proved require are_outcomes_of(outcomes, catalog.events, stations, times)
+
+  Results { catalog, stations, times, outcomes }
+}
+
+// Each event's line gives the location that its own outcome was judged at.
+pub fn Results.revised_lines(self) -> List<Text> {
+  claim result.size == @catalog.lines.size
+  claim every at, event in @catalog.events {
+    written = hypocenter_on(result[event.line], event.id)
+    match @outcomes[at].verdict {
+      :moved(fit) => written == fit.hypocenter
+      :kept(_) => identical(written, some(event.hypocenter))
+    }
+  }
+
+  claim every at, line in @catalog.lines {
+    result[at] == line or any event in @catalog.events { event.line == at }
+  }
+
+  @catalog.revised_lines(@outcomes.map(outcome => outcome.new_hypocenter()))
+}
+
+// It's never empty if the library's failure cost a pick its time at a location that's reported.
+pub fn Results.damage_report(self) -> List<Text> {
+  claim result.is_empty() == not @times.is_damaged()
+  claim if result.is_empty() {
+    every outcome in @outcomes {
+      not outcome.start.has_library_fault() and not outcome.revised().has_library_fault()
+    }
+  }
+
+  @times.damage_report()
 }
 
 pub fn Results.summary(self) -> Text {
