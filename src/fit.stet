@@ -1,6 +1,7 @@
 // How well one hypocenter explains an event's picks.
 import ./catalog { Pick }
 import ./earth { Hypocenter, Place, Route }
+import ./grid { Grid }
 import ./least_squares { Equation, Vector }
 import ./stations { Stations }
 import ./tables { Query, TravelTime }
@@ -63,6 +64,20 @@ spec fn is_answer_to(prediction: Prediction, query: Query, times: TravelTimes) -
     :gap(:impossible_time) => times.may_answer(query, :failed(:wrong_answer))
     :gap(:unknown_station | :no_table | :set_aside) => false
   }
+}
+
+// The pick has a station and a table, but its distance or the depth is beyond that table's nodes.
+pub spec fn is_outside_grid(
+  pick: Pick,
+  from: Hypocenter,
+  stations: Stations,
+  grids: [Grid],
+) -> Bool {
+  station = stations.get(pick.station) else return false
+  table = grids.find_where(grid => grid.phase == pick.phase) else return false
+  Grid { distances, depths, .. } = grids[table]
+  not (distances[0] <= from.place.route_to(station).distance <= distances[distances.size - 1]
+    and depths[0] <= from.depth <= depths[depths.size - 1])
 }
 
 pub fn Fit.at(

@@ -7,7 +7,7 @@ import system
 import ./catalog { Catalog }
 import ./fields { BadLine }
 import ./relocation { relocate_all }
-import ./reports { Results }
+import ./reports { Results, to_csv }
 import ./search { IterationLimit }
 import ./stations
 import ./travel_times { TravelTimes }
@@ -93,9 +93,9 @@ fn run(options: Options) -> Exit {
   results = Results.of(catalog, network, times, outcomes)
   save(options.out.path(), [
     ("catalog.txt", results.revised_lines().join("\n")),
-    ("events.csv", results.event_table()),
-    ("stations.csv", results.station_table()),
-    ("skipped_picks.csv", results.skipped_pick_table()),
+    ("events.csv", to_csv(reports.event_header, results.event_rows())),
+    ("stations.csv", to_csv(reports.station_header, results.station_rows())),
+    ("skipped_picks.csv", to_csv(reports.skipped_pick_header, results.skipped_pick_rows())),
   ]) catch e {
     fail Failure { exit: :lost_output, message: "can't save the results: {e.operator_message()}" }
   }

@@ -1,11 +1,20 @@
 // What a run writes.
 import csv
-import ./catalog { Catalog, Event, hypocenter_on }
-import ./fit { Fit }
+import ./catalog { Catalog, Event, Pick, hypocenter_on }
+import ./earth { Hypocenter }
+import ./fit { Fit, Gap, is_outside_grid }
 import ./least_squares { mean }
 import ./relocation { Outcome, are_outcomes_of }
 import ./stations { Stations }
 import ./travel_times { TravelTimes }
+
+pub type Row = List<Text>
+
+pub const event_header =
+  "event,status,iterations,moved_km,picks,ssr_before,ssr_after,outside_queries,reason"
+
+pub const station_header = "station,picks,skipped,mean_before,rms_before,mean_after,rms_after"
+pub const skipped_pick_header = "event,station,phase,location,distance_km,depth_km,reason"
 
 pub type Results {
   catalog: Catalog,
@@ -67,14 +76,27 @@ pub fn Results.summary(self) -> Text {
 }
 
 // A row for each event, with what became of it and why.
-pub fn Results.event_table(self) -> Text {
-  var table =
-    table_with("event,status,iterations,moved_km,picks,ssr_before,ssr_after,outside_queries,reason")
-  for at, event in @catalog.events { table.write_row(event_row(event, @outcomes[at])) }
-  table.take_text()
+pub fn Results.event_rows(self) -> List<Row> {
+  claim result.size == @catalog.events.size
+  claim every at, event in @catalog.events { is_row_of(result[at], event, @outcomes[at]) }
+
+  List.filled_by(@outcomes.size, at => event_row(@catalog.events[at], @outcomes[at]))
 }
 
-fn event_row(event: Event, outcome: Outcome) -> List<Text> {
+spec fn is_row_of(row: Row, event: Event, outcome: Outcome) -> Bool {
+  [id, status, iterations, _, _, _, _, outside_queries, reason] = row else return false
+  id == event.id
+    and iterations.bytes == signed_decimal(outcome.iterations)
+    and outside_queries.bytes == signed_decimal(outcome.outside_queries)
+    and match outcome.verdict {
+      :moved(_) => status == "relocated"
+      :kept(why) => status == "kept" and why.message.bytes.is_prefix_of(reason.bytes)
+    }
+}
+
+fn event_row(event: Event, outcome: Outcome) -> Row {
+  claim is_row_of(result, event, outcome)
+
   (before, after) = (outcome.start, outcome.revised())
   (from, to) = (before.hypocenter, after.hypocenter)
   [
@@ -102,7 +124,7 @@ fn remarks(outcome: Outcome) -> List<Str> {
 data Residuals { before: List<F64> = [], after: List<F64> = [], skipped: Int = 0 }
 
 // A row for each station in the list, even one with no picks.
-pub fn Results.station_table(self) -> Text {
+pub fn Results.station_rows(self) -> List<Row> {
   var by_station = Map.of(@stations.keys(), code => (code, Residuals {}))
   for number, event in @catalog.events {
     outcome = @outcomes[number]
@@ -118,13 +140,10 @@ pub fn Results.station_table(self) -> Text {
     }
   }
 
-  var table = table_with("station,picks,skipped,mean_before,rms_before,mean_after,rms_after")
-  for code, residuals in by_station {
-    counts: List<Text> = [code, "{residuals.before.size}", "{residuals.skipped}"]
-    table.write_row(counts + mean_and_rms(residuals.before) + mean_and_rms(residuals.after))
-  }
-
-  table.take_text()
+  by_station.map((code, residuals) => {
+    counts: Row = [code, "{residuals.before.size}", "{residuals.skipped}"]
+    counts + mean_and_rms(residuals.before) + mean_and_rms(residuals.after)
+  })
 }
 
 fn mean_and_rms(residuals: [F64]) -> List<Text> {
@@ -135,29 +154,133 @@ fn mean_and_rms(residuals: [F64]) -> List<Text> {
 
 // A row for each pick that has no travel time at its event's starting location, and another for
 // each that has none where its event was moved to.
-pub fn Results.skipped_pick_table(self) -> Text {
-  var table = table_with("event,station,phase,location,distance_km,depth_km,reason")
-  for at, event in @catalog.events {
-    outcome = @outcomes[at]
-    @write_gaps(edit table, event, "start", outcome.start)
-    if outcome.verdict is :moved(fit) { @write_gaps(edit table, event, "revised", fit) }
+pub fn Results.skipped_pick_rows(self) -> List<Row> {
+  claim every at, event in @catalog.events { lists_gaps_of(result, event, @outcomes[at]) }
+  claim result.size == @outcomes.sum(outcome => count_gaps_of(outcome))
+
+  // By the tables' own nodes, no pick is outside a grid without a row that says so.
+  claim every at, event in @catalog.events {
+    @lists_outside(result, event, "start", event.hypocenter)
+      and if @outcomes[at].verdict is :moved(fit) {
+        @lists_outside(result, event, "revised", fit.hypocenter)
+      } else {
+        true
+      }
+  } by {
+    outside_is_a_gap(self, result, event, "start", @outcomes[at].start)
+    if @outcomes[at].verdict is :moved(fit) {
+      outside_is_a_gap(self, result, event, "revised", fit)
+    }
   }
 
-  table.take_text()
+  var rows = List<Row>()
+  for at, event in @catalog.events {
+    invariant every i in 0..at { lists_gaps_of(rows, @catalog.events[i], @outcomes[i]) }
+    invariant rows.size == @outcomes[..at].sum(outcome => count_gaps_of(outcome))
+
+    outcome = @outcomes[at]
+    add_gaps(edit rows, event, "start", outcome.start, @stations)
+    if outcome.verdict is :moved(fit) { add_gaps(edit rows, event, "revised", fit, @stations) }
+  }
+
+  rows
 }
 
-fn Results.write_gaps(self, edit table: csv.Writer, event: Event, location: Str, fit: Fit) {
+spec fn Results.lists_outside(
+  self,
+  rows: [Row],
+  event: Event,
+  location: Str,
+  from: Hypocenter,
+) -> Bool {
+  every pick in event.picks {
+    if is_outside_grid(pick, from, @stations, @times.grids) {
+      lists(rows, event, pick, location, :outside_grid)
+    }
+  }
+}
+
+proof fn outside_is_a_gap(results: Results, rows: [Row], event: Event, location: Str, fit: Fit) {
+  require fit.is_true_to(event.picks, results.stations, results.times),
+    lists_gaps(rows, event, location, fit)
+  claim results.lists_outside(rows, event, location, fit.hypocenter)
+
+  prove every at in 0..event.picks.size {
+    if is_outside_grid(event.picks[at], fit.hypocenter, results.stations, results.times.grids) {
+      fit.readings[at].prediction is :gap(:outside_grid)
+    }
+  }
+}
+
+spec fn lists_gaps_of(rows: [Row], event: Event, outcome: Outcome) -> Bool {
+  lists_gaps(rows, event, "start", outcome.start)
+    and if outcome.verdict is :moved(fit) { lists_gaps(rows, event, "revised", fit) } else { true }
+}
+
+spec fn lists_gaps(rows: [Row], event: Event, location: Str, fit: Fit) -> Bool {
+  fit.readings.size == event.picks.size and every at in 0..event.picks.size {
+    if fit.readings[at].prediction is :gap(gap) {
+      lists(rows, event, event.picks[at], location, gap)
+    }
+  }
+}
+
+spec fn lists(rows: [Row], event: Event, pick: Pick, location: Str, gap: Gap) -> Bool {
+  any row in rows {
+    row is [id, station, phase, place, _, _, reason]
+      and id == event.id
+      and station == pick.station
+      and phase == pick.phase
+      and place == location
+      and reason == gap.message
+  }
+}
+
+spec fn count_gaps_of(outcome: Outcome) -> Int {
+  count_gaps(outcome.start) + if outcome.verdict is :moved(fit) { count_gaps(fit) } else { 0 }
+}
+
+spec fn count_gaps(fit: Fit) -> Int { fit.readings.count(reading => reading.prediction is :gap(_)) }
+
+fn add_gaps(edit rows: List<Row>, event: Event, location: Str, fit: Fit, stations: Stations) {
+  proved require fit.readings.size == event.picks.size
+
+  claim (old rows).is_prefix_of(rows) and rows.size == old rows.size + count_gaps(fit)
+  claim lists_gaps(rows, event, location, fit)
+
   for at, pick in event.picks {
+    invariant (old rows).is_prefix_of(rows)
+      and rows.size
+        == old rows.size + fit.readings[..at].count(reading => reading.prediction is :gap(_))
+    invariant every i in 0..at {
+      if fit.readings[i].prediction is :gap(gap) {
+        lists(rows, event, event.picks[i], location, gap)
+      }
+    }
+
     gap = fit.gap(at) else continue
-    route = @stations.get(pick.station).map(station => fit.hypocenter.place.route_to(station))
+    route = stations.get(pick.station).map(station => fit.hypocenter.place.route_to(station))
     distance = if route is some(known) { known.distance.to_fixed(3) } else { "" }
     depth = fit.hypocenter.depth.to_fixed(3)
-    table.write_row([event.id, pick.station, pick.phase, location, distance, depth, gap.message])
+    rows.push([event.id, pick.station, pick.phase, location, distance, depth, gap.message])
   }
 }
 
-fn table_with(header: Str) -> csv.Writer {
+// The header is a line of CSV already.
+pub fn to_csv(header: Str, rows: [Row]) -> Text {
+  claim result.bytes
+    == header.bytes + ['\n'] + rows.flat_map(row => csv.format_row(row, row.size, ',') + ['\n'])
+
   var table = csv.Writer.for_programs(',', line_ending: :lf)
-  table.write_row(header.split(',').map(name => copy name))
-  table
+  for at, row in rows {
+    invariant not table.escapes_formulas()
+      and table.separator_byte() == ','
+      and table.row_ending() == :lf
+    invariant table.pending_text()
+      == rows[..at].flat_map(row => csv.format_row(row, row.size, ',') + ['\n'])
+
+    table.write_row(row)
+  }
+
+  "{header}\n{table.take_text()}"
 }
