@@ -80,7 +80,14 @@ pub fn Search.run(
 }
 
 // The fit without the picks that no longer steer the search.
-fn Search.steering_fit(self) -> Fit { @fit.without(at => (@losses.get(at) else 0) >= max_losses) }
+fn Search.steering_fit(self) -> Fit {
+  claim identical(result.hypocenter, @fit.hypocenter) and result.readings.size == @fit.readings.size
+  claim every at in 0..@fit.readings.size {
+    if (@losses.get(at) else 0) < 2 { identical(result.readings[at], @fit.readings[at]) }
+  }
+
+  @fit.without(at => (@losses.get(at) else 0) >= max_losses)
+}
 
 // The sum of squared residuals falls by 0.01%, on enough picks.
 spec fn improves_on(next: Fit, current: Fit, picks: [Pick]) -> Bool {
@@ -88,6 +95,17 @@ spec fn improves_on(next: Fit, current: Fit, picks: [Pick]) -> Bool {
   share_enough_picks(current, next, picks)
     and sum_of_squares(next, current, picks.size)
       < sum_of_squares(current, next, picks.size) * (1.0 - 1e-4)
+}
+
+// Even with its best origin time, the trial doesn't improve on the current fit.
+spec fn is_no_better(trial: Fit, current: Fit, picks: [Pick]) -> Bool {
+  opaque
+  not share_enough_picks(current, trial, picks)
+    or if with_best_origin(trial, current) is some(next) {
+      not improves_on(next, current, picks)
+    } else {
+      true
+    }
 }
 
 // Makes the first move that lowers the residuals, or finds that they've settled.
@@ -118,26 +136,30 @@ pub fn Search.iterate(edit self, picks: [Pick], stations: Stations, edit times: 
 
   claim if succeeds and @iterations == old @iterations {
     Fit.at.calls.size == places.size
-      and every Fit.at(_, _, _, _) returned trial {
-        if with_best_origin(trial, steering) is some(next) {
-          not improves_on(next, steering, picks)
-        }
-      }
+      and every Fit.at(_, _, _, _) returned trial { is_no_better(trial, steering, picks) }
   }
+
+  // Every query outside a grid is counted, even at a location that's turned down.
+  claim @outside_queries
+    == old @outside_queries + Fit.at.calls.sum(call => call.result?.count_outside() else 0)
 
   current = @steering_fit()
   var better: Fit? = none, lost = Set<Size>()
-  for candidate in candidates(current, times.grids) {
+  for number, candidate in candidates(current, times.grids) {
+    invariant times.follows(old times) and better is none and Fit.at.calls.size == number
+    invariant every Fit.at(_, _, _, _) returned trial { is_no_better(trial, current, picks) }
+
     trial = Fit.at(candidate, picks, stations, edit times)
     @outside_queries += trial.count_outside()
-    if not are_comparable(current, trial, picks) { continue }
+    if not are_comparable(current, trial, picks) {
+      prove is_no_better(trial, current, picks)
+      continue
+    }
+
     lost.extend(current.shared_picks(current).filter(at => trial.gap(at) is not none))
 
-    next = with_best_origin(trial, current) else continue
-    if next.misfit_beside(current) < current.misfit_beside(next) * (1.0 - min_gain) {
-      better = next
-      break
-    }
+    better = improvement(trial, current, picks)
+    if better is not none { break }
   }
 
   for at in lost { @losses.increment(at) }
@@ -147,6 +169,31 @@ pub fn Search.iterate(edit self, picks: [Pick], stations: Stations, edit times: 
   } else {
     @is_settled = true
   }
+}
+
+// Returns the trial with its best origin time, if that fits better than the current location.
+fn improvement(take trial: Fit, current: Fit, picks: [Pick]) -> Fit? {
+  proved require current.readings.size == picks.size,
+    trial.readings.size == picks.size,
+    share_enough_picks(current, trial, picks)
+
+  claim if result is none { is_no_better(old trial, current, picks) }
+  claim if result is some(next) {
+    improves_on(next, current, picks) and differs_only_in_origin(next, old trial)
+  }
+
+  next = try with_best_origin(trial, current)
+  if next.misfit_beside(current) < current.misfit_beside(next) * (1.0 - min_gain) {
+    next
+  } else {
+    none
+  }
+}
+
+spec fn differs_only_in_origin(next: Fit, trial: Fit) -> Bool {
+  identical(next.readings, trial.readings)
+    and identical(next.hypocenter.place, trial.hypocenter.place)
+    and identical(next.hypocenter.depth, trial.hypocenter.depth)
 }
 
 // Both fits have times for 4 picks from 3 stations, which are more than half of those that the
@@ -254,12 +301,7 @@ fn moved(from: Hypocenter, move: Vector, top: F64, bottom: F64) -> Hypocenter {
 // Shifts the origin time, to the nearest millisecond, so that the residuals of the shared picks
 // average zero. Returns none if a catalog couldn't hold that time.
 fn with_best_origin(take trial: Fit, current: Fit) -> Fit? {
-  claim if result is some(next) {
-    identical(next.readings, (old trial).readings) and identical(next.hypocenter, Hypocenter {
-      ..(old trial).hypocenter,
-      origin: next.hypocenter.origin,
-    })
-  }
+  claim if result is some(next) { differs_only_in_origin(next, old trial) }
 
   residuals = trial.shared_picks(current).filter_map(at => trial.residual(at))
   shift = try Duration.from_float_seconds(least_squares.mean(residuals))
