@@ -60,14 +60,17 @@ def parse_time(text):
 class Survey:
     """Writes catalog.txt, stations.txt and tables/ in the working folder."""
 
-    def __init__(self, event_count, malformed_rows):
-        """`malformed_rows` maps (phase, distance) to the text that replaces that row."""
+    def __init__(self, event_count, malformed_rows, negative_times=()):
+        """`malformed_rows` maps (phase, distance) to the text that replaces that row, and
+        `negative_times` lists the (phase, distance, depth) of nodes whose sign is wrong."""
         rng = random.Random(1)
         self.malformed_rows = malformed_rows
         self.rows = {
             phase: [[round(ray_time(phase, x, z), 4) for z in DEPTHS] for x in DISTANCES]
             for phase in "PS"
         }
+        for phase, x, z in negative_times:
+            self.rows[phase][DISTANCES.index(x)][DEPTHS.index(z)] *= -1
         os.makedirs("tables")
         for phase, rows in self.rows.items():
             axes = [" ".join(map(str, axis)) for axis in (["distances"] + DISTANCES, ["depths"] + DEPTHS)]
@@ -105,6 +108,8 @@ class Survey:
         u = (x - DISTANCES[i]) / (DISTANCES[i + 1] - DISTANCES[i])
         v = (z - DEPTHS[j]) / (DEPTHS[j + 1] - DEPTHS[j])
         near, far = self.rows[phase][i], self.rows[phase][i + 1]
+        if min(near[j:j + 2] + far[j:j + 2]) < 0:
+            return "the library gives an impossible time for this part of the table"
         travel = (1 - u) * ((1 - v) * near[j] + v * near[j + 1]) + u * ((1 - v) * far[j] + v * far[j + 1])
         return (arrival - hypocenter[3]).total_seconds() - travel
 

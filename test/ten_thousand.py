@@ -10,14 +10,19 @@ survey = Survey(10_000, malformed_rows={
     ("P", 120): "1 " * 22,
     ("S", 64): "21.0 " * 20 + "*****",
     ("S", 200): "nan " * 21,
-})
+}, negative_times=[("S", 90, 10)])
 run = start("out")
 printed = run.communicate()[0].splitlines()
 assert run.returncode == 1, run.returncode
-assert printed[:-1] == [
+crashes = [
     f"the library crashes on {phase} from {near} to {near + 2} km"
     for phase, near in [("P", 28), ("P", 30), ("P", 118), ("P", 120), ("S", 62), ("S", 64), ("S", 198)]
-], printed
+]
+impossible = [
+    f"the library gives impossible times for S from {near} to {near + 2} km, at depths of {top} to {top + 2} km"
+    for near in (88, 90) for top in (8, 10)
+]
+assert printed[:-1] == crashes[:-1] + impossible + crashes[-1:], printed
 
 old, new = read_catalog("catalog.txt"), read_catalog("out/catalog.txt")
 rows = read_csv("out/events.csv")
@@ -30,6 +35,7 @@ def sum_of_squares(residuals):
 
 skipped, errors = [], []
 by_station = {code: [] for code in survey.stations}
+skipped_by_station = {code: 0 for code in survey.stations}
 for row in rows:
     event = row["event"]
     (was, picks), (now, new_picks) = old[event], new[event]
@@ -43,17 +49,26 @@ for row in rows:
         if all(isinstance(residual, float) for residual in pair):
             shared.append(pair)
             by_station[pick[0]].append(pair)
+        else:
+            skipped_by_station[pick[0]] += 1
     shared_before, shared_after = map(sum_of_squares, zip(*shared))
     assert shared_after <= shared_before, event
     assert int(row["picks"]) == len(shared), event
     assert abs(float(row["ssr_before"]) - shared_before) < 1e-6, event
     assert abs(float(row["ssr_after"]) - shared_after) < 1e-6, event
+    moved = math.hypot(distance_between(was, now), now[2] - was[2])
+    assert abs(float(row["moved_km"]) - moved) < 1e-3, event
 
     locations = {"start": before}
     if row["status"] == "kept":
         assert now == was and row["reason"], event
     else:
+        assert row["status"] == "relocated" and now != was and int(row["iterations"]) >= 1, event
         locations["revised"] = after
+
+    # The locations that were tried on the way count too.
+    outside = sum(residuals.count("it's outside the table's grid") for residuals in locations.values())
+    assert int(row["outside_queries"]) >= outside, event
     for location, residuals in locations.items():
         skipped += [(event, *pick[:2], location, why) for pick, why in zip(picks, residuals) if isinstance(why, str)]
     errors.append(distance_between(now, survey.truth[event]))
@@ -61,11 +76,16 @@ for row in rows:
 columns = ("event", "station", "phase", "location", "reason")
 assert skipped == [tuple(row[name] for name in columns) for row in read_csv("out/skipped_picks.csv")]
 
+kept = sum(row["status"] == "kept" for row in rows)
+lost = sum(skipped_by_station.values())
+assert printed[-1] == f"10,000 events: {10_000 - kept} relocated, {kept} kept, {lost:,} picks skipped", printed[-1]
+
 summaries = read_csv("out/stations.csv")
 assert [row["station"] for row in summaries] == list(survey.stations)
 for row in summaries:
     pairs = by_station[row["station"]]
     assert int(row["picks"]) == len(pairs), row
+    assert int(row["skipped"]) == skipped_by_station[row["station"]], row
     for when, residuals in zip(("before", "after"), zip(*pairs)):
         assert abs(float(row[f"mean_{when}"]) - statistics.fmean(residuals)) < 1e-4, row
         assert abs(float(row[f"rms_{when}"]) - math.sqrt(sum_of_squares(residuals) / len(pairs))) < 1e-4, row
