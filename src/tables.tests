@@ -15,6 +15,21 @@ test "a malformed row doesn't stop a table from loading" {
   expect grid.rows[2] == [4.0, 5.0, -1.0]
 }
 
+test "a row is malformed unless it has one finite number for each depth" {
+  [p, s] = TableSet.load(grants.readable("testdata/odd_rows")).contents().grids
+    else panic("the hidden file is ignored")
+  expect p.rows[0] == [1.5, 20.0] and p.rows[8] == [1.0, 2.0]
+  expect p.rows[1..8].all(row => row.is_empty())
+
+  // A zero byte is in the middle of the last number.
+  expect s.rows[0] == [1.0, 2.0] and s.rows[1].is_empty()
+}
+
+test "the same times for another phase are another velocity model" {
+  expect TableSet.load(grants.readable("testdata/renamed")).contents().checksum
+    != TableSet.load(grants.readable("testdata/damaged")).contents().checksum
+}
+
 test "only the same files give the same checksum" {
   checksum = TableSet.load(grants.readable("testdata/half_space")).contents().checksum
   expect TableSet.load(grants.readable("testdata/half_space")).contents().checksum == checksum
@@ -30,6 +45,8 @@ test "a table is refused if its rows can't be matched with its nodes" {
   expect refusal(grants.readable("testdata/refused/unsorted"))
     == "P.tt: expected 'distances' and two or more increasing numbers"
   expect refusal(grants.readable("testdata/refused/one_depth"))
+    == "P.tt: expected 'depths' and two or more increasing numbers"
+  expect refusal(grants.readable("testdata/refused/repeated_node"))
     == "P.tt: expected 'depths' and two or more increasing numbers"
   expect refusal(grants.readable("testdata/refused/missing_row"))
     == "P.tt: there are fewer rows than distances"

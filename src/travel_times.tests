@@ -106,6 +106,17 @@ test "a wrong answer that doesn't come again costs nothing" {
   expect shown(times.look_up([p_at(60.0)])) == "10" and times.damage_report().is_empty()
 }
 
+test "a time that's made up for a malformed row isn't used" {
+  var times = TravelTimes.load(grants.readable("testdata/damaged"))
+  cell = Cell { near: 50.0, far: 60.0, top: 0.0, bottom: 5.0, corners: [10.0, 11.0, 12.0, 13.0] }
+  time = TravelTime { seconds: 11.0, distance_slope: 0.2, depth_slope: 0.2, cell }
+  for _ in 0..3 {
+    Tables.interpolate.answer_next(Reply { times: [time], checksum: times.checksum })
+  }
+
+  expect shown(times.look_up([p_at(55.0)])) == "wrong_answer"
+}
+
 test "times from other tables are refused" {
   var times = half_space()
   Tables.interpolate.answer_next(Reply { times: [none], checksum: times.checksum +% 1 })

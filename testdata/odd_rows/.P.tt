@@ -1,0 +1,1 @@
+An editor's hidden file, which isn't a table.
