@@ -57,6 +57,12 @@ test "a revised location reads back exactly" (latitude: Degrees, longitude: Degr
   expect Catalog.read(revised).events[0].hypocenter == hypocenter
 }
 
+test "a line only gives a hypocenter for its own event" {
+  line = "event a 2026-03-01T04:05:05.999Z 35.12345 -117 7.25 M3"
+  expect hypocenter_on(line, "a") == moved()
+  expect hypocenter_on(line, "b") is none and hypocenter_on("# {line}", "a") is none
+}
+
 test "a location that wouldn't read back is never written" {
   sim.allow_panics(1)
   catalog = Catalog.read(sample)

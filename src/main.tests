@@ -1,8 +1,10 @@
 // These tests run the real main on a simulated machine, with the real C library.
 import sim
+import time
 import server/scenarios { CommandResult, check_all_or_nothing, read_file, run_command, write_file }
 import ./fake_library { CallLog, Calls, Lie, LyingLibrary }
-import ./tables { Tables }
+import ./synthetic { hypocenter, network, picks_from }
+import ./tables { Reply, Tables }
 
 const example_catalog: [u8] = embed "../example/catalog.txt"
 const example_stations: [u8] = embed "../example/stations.txt"
@@ -86,6 +88,45 @@ test "an event that's stopped early says so" with scenarios {
   })
 }
 
+test "the count of iterations is the least limit that gives the same location" with scenarios {
+  with_example(() => {
+    var locations = Set<Text>()
+    for limit in 1..=5 {
+      expect run_command("{inputs} --out by{limit} --max-iterations {limit}").exit_code == 0
+      locations.add(lines_of("by{limit}/catalog.txt")[1])
+      expect lines_of("by{limit}/events.csv")[1].starts_with("ev1,relocated,{locations.size},")
+    }
+
+    expect locations.size == 3
+  })
+}
+
+test "an event that would fit worse keeps its line, and is listed with the reason" with scenarios {
+  // The better location for the other picks brings a wrong one into the grid.
+  var picks = picks_from(hypocenter(0.0, 0.0, 12.0), ["FAR", "MID", "N", "E", "S", "W"])
+  picks[0].time += 5s
+  start = hypocenter(3.0, 0.0, 12.0)
+  catalog =
+    "event a {time.format(start.origin)} {start.place.latitude} {start.place.longitude} 12.0\n"
+      + picks.map(pick => "pick {pick.station} {pick.phase} {time.format(pick.time)}\n").join("")
+
+  with_example(() => {
+    write_file("catalog", catalog)
+    write_file(
+      "stations",
+      network().map((code, at) => "{code} {at.latitude} {at.longitude}\n").join(""),
+    )
+    expect run_command("{inputs} --out new")
+      == CommandResult { stdout: "1 event: 0 relocated, 1 kept, 2 picks skipped\n" }
+    expect read_file("new/catalog.txt") == catalog
+    row = lines_of("new/events.csv")[1]
+    expect row.starts_with("a,kept,")
+      and row.ends_with(",the new location would have a larger sum of squared residuals")
+    expect lines_of("new/skipped_picks.csv")[1..].join(" ")
+      == "a,FAR,P,start,201.000,12.000,it's outside the table's grid a,FAR,S,start,201.000,12.000,it's outside the table's grid"
+  })
+}
+
 test "an event that ends at the edge of the tables says so" with scenarios {
   with_example(() => {
     // These picks were made from a depth of 60 km.
@@ -165,6 +206,15 @@ test "bad input is refused, and nothing is written" with scenarios {
       == refused("catalog:2: expected a latitude from -90 to 90")
     expect run_command("catalog stations testdata/refused/missing_row --out new")
       == refused("testdata/refused/missing_row: P.tt: there are fewer rows than distances")
+    expect read_file("new/catalog.txt") is none
+  })
+}
+
+test "nothing is written if the tables change during the run" with scenarios {
+  with_example(() => {
+    Tables.interpolate.answer_next(Reply { times: List.filled(7, none), checksum: 0 })
+    expect run_command("{inputs} --out new")
+      == refused("testdata/half_space: the tables changed during the run")
     expect read_file("new/catalog.txt") is none
   })
 }

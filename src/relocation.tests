@@ -52,6 +52,16 @@ test "stopping early, and stopping at the tables' edge, are both noted" {
   expect early.verdict is :moved(_) and early.iterations == 1 and early.ran_out_of_iterations
 }
 
+test "stopping at the top of the tables is noted too" {
+  var picks = picks_from(hypocenter(3.0, 2.0, 0.0))
+  for edit pick in picks {
+    if pick.station == "MID" { pick.time -= 200ms }
+  }
+
+  outcome = outcome_of(hypocenter(3.0, 2.0, 4.0), picks)
+  expect outcome.new_hypocenter()?.depth == 0.0 and outcome.is_at_depth_limit
+}
+
 test "an event stays put if moving brings a bad pick into the grid" {
   var picks = picks_from(hypocenter(0.0, 0.0, 12.0), every_station)
   picks[0].time += 5s

@@ -83,7 +83,11 @@ pub fn Search.run(
 fn Search.steering_fit(self) -> Fit {
   claim identical(result.hypocenter, @fit.hypocenter) and result.readings.size == @fit.readings.size
   claim every at in 0..@fit.readings.size {
-    if (@losses.get(at) else 0) < 2 { identical(result.readings[at], @fit.readings[at]) }
+    if (@losses.get(at) else 0) < 2 {
+      identical(result.readings[at], @fit.readings[at])
+    } else {
+      not result.has_time(at)
+    }
   }
 
   @fit.without(at => (@losses.get(at) else 0) >= max_losses)
@@ -302,6 +306,9 @@ fn moved(from: Hypocenter, move: Vector, top: F64, bottom: F64) -> Hypocenter {
 // average zero. Returns none if a catalog couldn't hold that time.
 fn with_best_origin(take trial: Fit, current: Fit) -> Fit? {
   claim if result is some(next) { differs_only_in_origin(next, old trial) }
+  claim if result is some(next) {
+    time.min_millis <= next.hypocenter.origin.ms() <= time.max_millis
+  }
 
   residuals = trial.shared_picks(current).filter_map(at => trial.residual(at))
   shift = try Duration.from_float_seconds(least_squares.mean(residuals))

@@ -49,6 +49,29 @@ test "an event that's below the tables stops at their edge" {
   expect search.fit.hypocenter.depth == 40.0 and search.outside_queries == 0
 }
 
+test "depth stays within all of the tables that an event uses, and no others" {
+  var times = half_space()
+  picks = picks_from(hypocenter(0.0, 0.0, 12.0))
+  short = Grid { phase: "S", distances: [0.0, 200.0], depths: [-3.0, 20.0], rows: [[], []] }
+  grids: List<Grid> = [times.grids[0], short]
+
+  both = Fit.at(hypocenter(0.0, 0.0, 10.0), picks, network(), edit times)
+  expect depth_limits(both, grids) == (0.0, 20.0)
+  expect depth_limits(both.without(at => picks[at].phase == "S"), grids) == (0.0, 40.0)
+  expect depth_limits(both.without(at => picks[at].phase == "P"), grids) == (-3.0, 20.0)
+}
+
+test "the moves that change depth are followed by some that hold it still" {
+  var times = half_space()
+  picks = picks_from(hypocenter(0.0, 0.0, 25.0))
+  start = Fit.at(hypocenter(4.0, 3.0, 10.0), picks, network(), edit times)
+  places = candidates(start, times.grids)
+  expect places[0].depth > 15.0
+  expect places.any(
+    next => next.depth == 10.0 and next.place.route_to(start.hypocenter.place).distance > 2.0
+  )
+}
+
 test "a pick that leaves the grid is counted, and doesn't hold the event back" {
   truth = hypocenter(10.0, 0.0, 12.0)
   picks = picks_from(truth, ["FAR", "MID", "N", "E", "S", "W"])
