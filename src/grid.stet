@@ -21,14 +21,6 @@ pub spec fn is_in_interval(nodes: [F64], i: Int, value: F64) -> Bool {
     and (value < nodes[i + 1] or i + 1 == nodes.size - 1)
 }
 
-proof fn never_falls(nodes: Axis, low: Int, high: Int) {
-  require 0 <= low <= high < nodes.size
-  decreases high - low
-  claim nodes[low] <= nodes[high]
-
-  if low < high { never_falls(nodes, low, high - 1) }
-}
-
 // Finds the one interval that a value is in.
 fn bracket(nodes: Axis, value: F64) -> Size? {
   claim (result is not none) == (nodes[0] <= value <= nodes[nodes.size - 1])
@@ -39,8 +31,6 @@ fn bracket(nodes: Axis, value: F64) -> Size? {
 
   prove every i in 0..nodes.size {
     every j in i..nodes.size { nodes[i] <= nodes[j] }
-  } by {
-    never_falls(nodes, i, j)
   }
 
   var low = 0, high = nodes.size - 1

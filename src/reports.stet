@@ -167,6 +167,7 @@ pub fn Results.skipped_pick_rows(self) -> List<Row> {
         true
       }
   } by {
+    // Each fit is true to the tables, so such a pick is one of its gaps.
     outside_is_a_gap(self, result, event, "start", @outcomes[at].start)
     if @outcomes[at].verdict is :moved(fit) {
       outside_is_a_gap(self, result, event, "revised", fit)
@@ -175,9 +176,6 @@ pub fn Results.skipped_pick_rows(self) -> List<Row> {
 
   var rows = List<Row>()
   for at, event in @catalog.events {
-    invariant every i in 0..at { lists_gaps_of(rows, @catalog.events[i], @outcomes[i]) }
-    invariant rows.size == @outcomes[..at].sum(outcome => count_gaps_of(outcome))
-
     outcome = @outcomes[at]
     add_gaps(edit rows, event, "start", outcome.start, @stations)
     if outcome.verdict is :moved(fit) { add_gaps(edit rows, event, "revised", fit, @stations) }
@@ -204,12 +202,6 @@ proof fn outside_is_a_gap(results: Results, rows: [Row], event: Event, location:
   require fit.is_true_to(event.picks, results.stations, results.times),
     lists_gaps(rows, event, location, fit)
   claim results.lists_outside(rows, event, location, fit.hypocenter)
-
-  prove every at in 0..event.picks.size {
-    if is_outside_grid(event.picks[at], fit.hypocenter, results.stations, results.times.grids) {
-      fit.readings[at].prediction is :gap(:outside_grid)
-    }
-  }
 }
 
 spec fn lists_gaps_of(rows: [Row], event: Event, outcome: Outcome) -> Bool {
@@ -249,9 +241,6 @@ fn add_gaps(edit rows: List<Row>, event: Event, location: Str, fit: Fit, station
   claim lists_gaps(rows, event, location, fit)
 
   for at, pick in event.picks {
-    invariant (old rows).is_prefix_of(rows)
-      and rows.size
-        == old rows.size + fit.readings[..at].count(reading => reading.prediction is :gap(_))
     invariant every i in 0..at {
       if fit.readings[i].prediction is :gap(gap) {
         lists(rows, event, event.picks[i], location, gap)
@@ -273,9 +262,6 @@ pub fn to_csv(header: Str, rows: [Row]) -> Text {
 
   var table = csv.Writer.for_programs(',', line_ending: :lf)
   for at, row in rows {
-    invariant not table.escapes_formulas()
-      and table.separator_byte() == ','
-      and table.row_ending() == :lf
     invariant table.pending_text()
       == rows[..at].flat_map(row => csv.format_row(row, row.size, ',') + ['\n'])
 

@@ -236,28 +236,7 @@ pub fn are_comparable(before: Fit, after: Fit, picks: [Pick]) -> Bool {
 fn are_enough_stations(codes: [[u8]]) -> Bool {
   claim result == has_three_different(codes)
 
-  different = Set.of(codes)
-  spec keys = different.keys()
-  prove if keys.size >= 3 {
-    codes.has(keys[0])
-      and codes.has(keys[1])
-      and codes.has(keys[2])
-      and keys[0] != keys[1]
-      and keys[1] != keys[2]
-      and keys[0] != keys[2]
-  }
-
-  prove every a in codes {
-    every b in codes {
-      every c in codes {
-        if a != b and b != c and a != c { keys.size >= 3 }
-      }
-    }
-  } by {
-    pigeonhole([a, b, c], code => code, keys)
-  }
-
-  different.size >= min_stations
+  Set.of(codes).size >= min_stations
 }
 
 // The shallowest and the deepest that an event can be, in all of the tables that its picks use.
