@@ -12,9 +12,11 @@
 4. Nothing is extrapolated. A query outside the grid is reported.
 5. No event or pick goes missing from the catalog.
 6. One run uses one velocity model, even if the tables are loaded again after a crash.
+7. If the library's failure costs a pick its travel time, the run says where, and doesn't exit with 0.
 
 ## Other rules
 - The library is asked about a query by itself twice before that part of the table is given up on. A crash then rules out every depth between the cell's two distances, and an impossible time rules out just the cell. The event carries on with its other picks.
+- A time is also impossible if it's missing for a query inside the grid, if its cell or corners aren't the table's, or if it or its slopes aren't what bilinear interpolation gives there.
 - A row is malformed unless it has one finite number for each depth. A negative time makes the cells around it unusable.
 - A table with bad nodes, or the wrong number of rows, is refused at the start, since its rows can't be matched with distances. Files whose names aren't plain ASCII ending in .tt are ignored.
 - A catalog or station line that can't be read, or a repeated ID or code, stops the run before any work, with its line number. A repeated pick counts twice.
