@@ -2,6 +2,8 @@
 import sim
 import time
 import server/scenarios { CommandResult, check_all_or_nothing, read_file, run_command, write_file }
+import ./catalog { Pick }
+import ./earth { Hypocenter }
 import ./fake_library { CallLog, Calls, Lie, LyingLibrary }
 import ./synthetic { hypocenter, network, picks_from }
 import ./tables { Reply, Tables }
@@ -14,6 +16,19 @@ fn with_example(scene: fn()) {
   scenarios.run(main, autostart: false, () => {
     write_file("catalog", example_catalog)
     write_file("stations", example_stations)
+    scene()
+  })
+}
+
+// A catalog of one event, on the made-up network.
+fn with_event(start: Hypocenter, picks: [Pick], scene: fn()) {
+  location = "{start.place.latitude} {start.place.longitude} {start.depth.to_fixed(1)}"
+  catalog = "event a {time.format(start.origin)} {location}\n"
+    + picks.map(pick => "pick {pick.station} {pick.phase} {time.format(pick.time)}\n").join("")
+  stations = network().map((code, at) => "{code} {at.latitude} {at.longitude}\n").join("")
+  scenarios.run(main, autostart: false, () => {
+    write_file("catalog", catalog)
+    write_file("stations", stations)
     scene()
   })
 }
@@ -105,20 +120,10 @@ test "an event that would fit worse keeps its line, and is listed with the reaso
   // The better location for the other picks brings a wrong one into the grid.
   var picks = picks_from(hypocenter(0.0, 0.0, 12.0), ["FAR", "MID", "N", "E", "S", "W"])
   picks[0].time += 5s
-  start = hypocenter(3.0, 0.0, 12.0)
-  catalog =
-    "event a {time.format(start.origin)} {start.place.latitude} {start.place.longitude} 12.0\n"
-      + picks.map(pick => "pick {pick.station} {pick.phase} {time.format(pick.time)}\n").join("")
-
-  with_example(() => {
-    write_file("catalog", catalog)
-    write_file(
-      "stations",
-      network().map((code, at) => "{code} {at.latitude} {at.longitude}\n").join(""),
-    )
+  with_event(hypocenter(3.0, 0.0, 12.0), picks, () => {
     expect run_command("{inputs} --out new")
       == CommandResult { stdout: "1 event: 0 relocated, 1 kept, 2 picks skipped\n" }
-    expect read_file("new/catalog.txt") == catalog
+    expect read_file("new/catalog.txt") == read_file("catalog")
     row = lines_of("new/events.csv")[1]
     expect row.starts_with("a,kept,")
       and row.ends_with(",the new location would have a larger sum of squared residuals")
@@ -144,6 +149,17 @@ test "an event that ends at the edge of the tables says so" with scenarios {
     expect run_command("{inputs} --out new").exit_code == 0
     expect lines_of("new/catalog.txt")[0].ends_with(" 40")
     expect lines_of("new/events.csv")[1].ends_with(",its depth is at the edge of the tables")
+  })
+}
+
+test "an event that stops short of its best location says so" with scenarios {
+  // After 2 of its 20 km, it would lose FAR and have just two stations.
+  picks = picks_from(hypocenter(20.0, 0.0, 12.0), ["FAR", "N", "E"])
+  with_event(hypocenter(0.0, 0.0, 12.0), picks, () => {
+    expect run_command("{inputs} --out new").exit_code == 0
+    row = lines_of("new/events.csv")[1]
+    expect row.starts_with("a,relocated,")
+    expect row.ends_with(",it may have stopped short because its moves lose picks")
   })
 }
 
