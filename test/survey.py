@@ -11,6 +11,7 @@ from datetime import datetime, timedelta, timezone
 DISTANCES = list(range(0, 201, 2))
 DEPTHS = list(range(0, 41, 2))
 EPOCH = datetime(2026, 1, 1, tzinfo=timezone.utc)
+NOISE = 0.05  # seconds, in each pick
 
 
 def ray_time(phase, distance, depth):
@@ -60,7 +61,7 @@ def parse_time(text):
 class Survey:
     """Writes catalog.txt, stations.txt and tables/ in the working folder."""
 
-    def __init__(self, event_count, malformed_rows, negative_times=()):
+    def __init__(self, event_count, malformed_rows, negative_times=(), stations_per_event=12):
         """`malformed_rows` maps (phase, distance) to the text that replaces that row, and
         `negative_times` lists the (phase, distance, depth) of nodes whose sign is wrong."""
         rng = random.Random(1)
@@ -89,10 +90,10 @@ class Survey:
             origin = n * 600
             latitude, longitude = true[0] + rng.gauss(0, 0.04), true[1] + rng.gauss(0, 0.04)
             lines.append(f"event e{n} {timestamp(origin + rng.gauss(0, 1))} {latitude:.4f} {longitude:.4f} {rng.uniform(0, 40):.1f}")
-            for code in rng.sample(sorted(self.stations), 12):
+            for code in rng.sample(sorted(self.stations), stations_per_event):
                 for phase in "PS":
                     travel = ray_time(phase, distance_between(true, self.stations[code]), true[2])
-                    lines.append(f"pick {code} {phase} {timestamp(origin + travel + rng.gauss(0, 0.05))}")
+                    lines.append(f"pick {code} {phase} {timestamp(origin + travel + rng.gauss(0, NOISE))}")
         write("catalog.txt", lines)
 
     def residual(self, hypocenter, pick):
