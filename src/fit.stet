@@ -232,6 +232,21 @@ pub fn Fit.shared_picks(self, other: Fit) -> List<Size> {
   shared
 }
 
+// Every pick that has a travel time in the other fit has one in this fit too.
+pub fn Fit.has_times_of(self, other: Fit) -> Bool {
+  require other.readings.size == @readings.size
+
+  claim result == every at in 0..@readings.size {
+    if other.has_time(at) { @has_time(at) }
+  }
+
+  for at in 0..@readings.size {
+    if other.gap(at) is none and @gap(at) is not none { return false }
+  }
+
+  true
+}
+
 // What the claims mean by a sum of squared residuals: observed less predicted travel time, squared,
 // for each of the first `count` picks that has a travel time in both fits.
 pub spec fn sum_of_squares(fit: Fit, other: Fit, count: Int) -> F64 {

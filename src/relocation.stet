@@ -24,6 +24,7 @@ pub type Outcome {
   pub readonly iterations: Int,
   pub readonly outside_queries: Int,
   pub readonly ran_out_of_iterations: Bool,
+  pub readonly is_held_back: Bool,
   pub readonly is_at_depth_limit: Bool,
 }
   claim if @verdict is :moved(end) { fits_no_worse(end, @start) }
@@ -110,6 +111,8 @@ fn relocate(
         and search.iterations == result.iterations
         and search.outside_queries == result.outside_queries
         and search.is_settled != result.ran_out_of_iterations
+        and result.is_held_back
+          == (search.is_held_back and result.verdict is :moved(_) | :kept(:no_better_move))
     }
   }
 
@@ -134,6 +137,7 @@ fn relocate(
   Outcome {
     start,
     end: proof_only(search.fit),
+    is_held_back: search.is_held_back and verdict is :moved(_) | :kept(:no_better_move),
     is_at_depth_limit: verdict is :moved(_) and (depth == top or depth == bottom),
     verdict,
     iterations: search.iterations,

@@ -88,6 +88,7 @@ spec fn is_row_of(row: Row, event: Event, outcome: Outcome) -> Bool {
   id == event.id
     and iterations.bytes == signed_decimal(outcome.iterations)
     and outside_queries.bytes == signed_decimal(outcome.outside_queries)
+    and not (outcome.is_held_back and reason.is_empty())
     and match outcome.verdict {
       :moved(_) => status == "relocated"
       :kept(why) => status == "kept" and why.message.bytes.is_prefix_of(reason.bytes)
@@ -116,6 +117,10 @@ fn remarks(outcome: Outcome) -> List<Str> {
   var found = List<Str>()
   if outcome.verdict is :kept(reason) { found.push(reason.message) }
   if outcome.ran_out_of_iterations { found.push("it reached the limit on iterations") }
+  if outcome.is_held_back {
+    found.push("it may have stopped short because its moves lose picks")
+  }
+
   if outcome.is_at_depth_limit { found.push("its depth is at the edge of the tables") }
   found
 }

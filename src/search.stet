@@ -24,11 +24,14 @@ const max_losses = 2
 const dampings = [1e-6, 1e-4, 1e-3, 1e-2, 0.1, 1.0, 10.0, 100.0]
 
 // `fit` is where the last finished iteration left the event. `outside_queries` counts the queries
-// that were outside a grid, at the start and at every location that was tried.
+// that were outside a grid, at the start and at every location that was tried. `is_held_back` says
+// that it settled without judging every move on all of the fit's picks, so there may be a far
+// better location.
 pub type Search {
   pub readonly fit: Fit,
   pub readonly iterations: Int = 0,
   pub readonly is_settled: Bool = false,
+  pub readonly is_held_back: Bool = false,
   pub readonly outside_queries: Int = 0,
   // For each pick, the number of iterations that have tried a move that lost its travel time.
   losses: Map<Size, Int> = Map(),
@@ -143,18 +146,31 @@ pub fn Search.iterate(edit self, picks: [Pick], stations: Stations, edit times: 
       and every Fit.at(_, _, _, _) returned trial { is_no_better(trial, steering, picks) }
   }
 
+  // Unless it's held back, each of those was judged on every pick that has a travel time.
+  claim if succeeds and @iterations == old @iterations and not @is_held_back {
+    steering.has_times_of(@fit)
+      and every Fit.at(_, _, _, _) returned trial { trial.has_times_of(@fit) }
+  }
+
   // Every query outside a grid is counted, even at a location that's turned down.
   claim @outside_queries
     == old @outside_queries + Fit.at.calls.sum(call => call.result?.count_outside() else 0)
 
   current = @steering_fit()
   var better: Fit? = none, lost = Set<Size>()
+  var is_held_back = not current.has_times_of(@fit)
   for number, candidate in candidates(current, times.grids) {
     invariant times.follows(old times) and better is none and Fit.at.calls.size == number
     invariant every Fit.at(_, _, _, _) returned trial { is_no_better(trial, current, picks) }
+    invariant is_held_back
+      or (current.has_times_of(@fit)
+        and every Fit.at(_, _, _, _) returned trial {
+          trial.readings.size == picks.size and trial.has_times_of(@fit)
+        })
 
     trial = Fit.at(candidate, picks, stations, edit times)
     @outside_queries += trial.count_outside()
+    if not trial.has_times_of(@fit) { is_held_back = true }
     if not are_comparable(current, trial, picks) {
       prove is_no_better(trial, current, picks)
       continue
@@ -172,6 +188,7 @@ pub fn Search.iterate(edit self, picks: [Pick], stations: Stations, edit times: 
     @iterations += 1
   } else {
     @is_settled = true
+    @is_held_back = is_held_back
   }
 }
 

@@ -78,6 +78,7 @@ test "a pick that leaves the grid is counted, and doesn't hold the event back" {
   search = settled_from(hypocenter(0.0, 0.0, 10.0), picks)
   expect_near(search.fit.hypocenter, truth)
   expect search.fit.gap(0) == :outside_grid and search.outside_queries >= 2
+  expect not search.is_held_back
 }
 
 test "an event doesn't follow its picks out of the grid" {
