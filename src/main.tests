@@ -163,6 +163,15 @@ test "an event that stops short of its best location says so" with scenarios {
   })
 }
 
+test "an event that can't leave its place still has its origin time mended" with scenarios {
+  // FAR is a meter inside the grid, and the origin is a minute late.
+  picks = picks_from(hypocenter(20.0, 0.0, 12.0), ["FAR", "N", "E"])
+  with_event(hypocenter(1.999, 0.0, 12.0, 1m), picks, () => {
+    expect run_command("{inputs} --out new").exit_code == 0
+    expect lines_of("new/events.csv")[1].starts_with("a,relocated,1,0.000,6,")
+  })
+}
+
 test "an impossible time is reported, and the results are still written" with scenarios {
   with_example(() => {
     sim.allow_panics(3)
