@@ -88,6 +88,26 @@ test "an event doesn't follow its picks out of the grid" {
   }
 }
 
+test "wherever a search settles, its origin time is the best one there" (
+  quake: Quake,
+  guess: Guess,
+  meters_from_edge: u8,
+  has_spare_station: Bool,
+) {
+  // FAR is just inside the grid, and without a spare station no move may lose it.
+  codes: List<Text> = if has_spare_station { ["FAR", "N", "E", "S"] } else { ["FAR", "N", "E"] }
+  picks = picks_from(hypocenter(F64(quake.east), F64(quake.north), F64(quake.depth)), codes)
+  east = 1.9999 - F64(meters_from_edge) / 1000.0
+  search = settled_from(hypocenter(east, 0.0, F64(guess.depth), 1s * guess.seconds_late), picks)
+
+  // The best time takes out the mean, which has to gain under 0.01%, or be under a millisecond.
+  residuals = search.steering_fit().equations().map(equation => equation.residual)
+  mean_square = least_squares.mean(residuals.map(residual => residual * residual))
+  if are_comparable(search.steering_fit(), search.fit, picks) {
+    expect least_squares.mean(residuals).powi(2) <= 1e-4 * mean_square + 1e-6
+  }
+}
+
 test "an origin time isn't moved to before the year 0" {
   truth = Hypocenter { ..hypocenter(0.0, 0.0, 10.0), origin: Moment.from_ms(time.min_millis) - 1s }
   search = settled_from(Hypocenter { ..truth, origin: truth.origin + 2s }, picks_from(truth))
