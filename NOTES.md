@@ -26,5 +26,5 @@
 - The residuals have settled when no move that's tried lowers their sum of squares by 0.01%. An event that reaches the limit on iterations is still moved if it fits no worse, and says so.
 - A pick that the moves of two iterations would take out of the tables no longer steers the search. It still counts in the final comparison and the reports.
 - An event "may have stopped short" in events.csv if it's left where its search settled, and a pick that has a travel time there no longer steers, or was lost by one of the last moves that were tried. It's still moved if it fits no worse.
-- A new location is rounded to 0.00001 degrees, a meter of depth and a millisecond before it's judged. Longitudes are read from -180 to 360, and new ones are written from -180 to 180, with times in UTC.
+- A new location is rounded to 0.00001 degrees, a meter of depth and a millisecond before it's judged. Longitudes are read from -180 to 360, and new ones are written from -180 to 180, with times in UTC. If only the origin time moves, the place and depth keep their values.
 - `outside_queries` counts the start and every location that was tried. skipped_picks.csv lists only the start and the revised location.

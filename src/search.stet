@@ -284,6 +284,8 @@ fn candidates(fit: Fit, grids: [Grid]) -> List<Hypocenter> {
     }
   }
 
+  // Staying put loses no picks, so the origin time can always be improved by itself.
+  found.push_unique(fit.hypocenter)
   found
 }
 
