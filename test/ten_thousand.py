@@ -24,6 +24,11 @@ impossible = [
 ]
 assert printed[:-1] == crashes[:-1] + impossible + crashes[-1:], printed
 
+# Every crash loads all of the tables again. The batch crashes, and then one query twice by itself.
+with open("out.log") as log:
+    crash_count = log.read().count("The process for src/tables was killed")
+assert crash_count == 3, crash_count
+
 old, new = read_catalog("catalog.txt"), read_catalog("out/catalog.txt")
 rows = read_csv("out/events.csv")
 assert list(old) == list(new) == [row["event"] for row in rows]
