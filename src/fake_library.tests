@@ -21,7 +21,7 @@ pub Calls is CallLog {
 
 pub data CrashingLibrary {
   crashing_calls: List<Int> = [],  // These count from 0.
-  malformed_row: F64? = none,      // The distance of a row in the first table.
+  malformed_rows: List<F64> = [],  // The distances of rows in the first table.
 }
 
 pub CrashingLibrary is Tables {
@@ -31,8 +31,10 @@ pub CrashingLibrary is Tables {
     if @crashing_calls.has(CallLog.next_call()) { panic("the library was killed") }
     reply = table_set.interpolate(queries)
     for at, query in queries {
-      if query.table == 0 and reply.times[at] is some(time) and @malformed_row is some(row) {
-        if time.cell.near == row or time.cell.far == row { panic("the row is malformed") }
+      if query.table == 0 and reply.times[at] is some(time) {
+        if @malformed_rows.has(time.cell.near) or @malformed_rows.has(time.cell.far) {
+          panic("the row is malformed")
+        }
       }
     }
 

@@ -83,7 +83,7 @@ test "dropping a bad pick doesn't excuse a worse fit to the rest" {
 test "an event beside a malformed row is relocated by its other picks" with CallLog = Calls {} {
   sim.allow_panics(6)
   truth = hypocenter(0.0, 0.0, 12.0)
-  with Tables = CrashingLibrary { malformed_row: 60.0 } {
+  with Tables = CrashingLibrary { malformed_rows: [60.0] } {
     end = outcome_of(hypocenter(-8.0, 0.0, 5.0), picks_from(truth)).revised()
     expect end.gap(4) == :library_crash and end.equations().size == 9
     expect end.hypocenter.place.route_to(truth.place).distance < 0.5

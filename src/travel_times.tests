@@ -40,13 +40,43 @@ test "a crash that doesn't come again costs nothing" {
 test "a malformed row costs only the queries beside it, and isn't tried again" {
   sim.allow_panics(3)
   var times = half_space()
-  with Tables = CrashingLibrary { malformed_row: 40.0 } {
+  with Tables = CrashingLibrary { malformed_rows: [40.0] } {
     expect shown(times.look_up([p_at(60.0), p_at(45.0), p_at(46.0), p_at(120.0)]))
       == "10 crash crash 20"
     expect shown(times.look_up([p_at(41.0, 35.0), p_at(60.0)])) == "crash 10"
   }
 
   expect times.damage_report().join("\n") == "the library crashes on P from 40 to 50 km"
+}
+
+type Row = Int where 0 <= it < 23
+type Distance = Int where 0 <= it <= 200
+
+test "however many rows are malformed, the library crashes at most three times" (
+  rows: List<Row>,
+  batches: List<List<Distance>>,
+) {
+  sim.allow_panics(3)
+  var times = half_space()
+  nodes = copy times.grids[0].distances
+  for row in rows { times.grids[0].rows[row] = [] }
+
+  var lost_bands = Set<Int>()
+  with Tables = CrashingLibrary { malformed_rows: rows.map(row => nodes[row]) } {
+    for batch in batches {
+      for at, lookup in times.look_up(batch.map(distance => p_at(F64(distance)))) {
+        band = nodes.count(node => node <= F64(batch[at]) and node < 200.0) - 1
+        if rows.any(row => row == band or row == band + 1) {
+          expect lookup == :failed(:crash)
+          lost_bands.add(band)
+        } else {
+          expect lookup is :found(_)
+        }
+      }
+    }
+  }
+
+  expect times.damage_report().size == lost_bands.size
 }
 
 test "a negative time costs only the cells around it" {
