@@ -16,6 +16,7 @@
 
 ## Other rules
 - The library is asked about a query by itself twice before that part of the table is given up on. A crash then rules out every depth between the cell's two distances, and an impossible time rules out just the cell. The event carries on with its other picks.
+- Once a malformed row has crashed the library, it isn't asked about any other. Those that a query needs are reported as crashes too.
 - A time is also impossible if it's missing for a query inside the grid, if its cell or corners aren't the table's, or if it or its slopes aren't what bilinear interpolation gives there.
 - A row is malformed unless it has one finite number for each depth. A negative time makes the cells around it unusable.
 - A table with bad nodes, or the wrong number of rows, is refused at the start, since its rows can't be matched with distances. Files whose names aren't plain ASCII ending in .tt are ignored.

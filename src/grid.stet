@@ -51,11 +51,16 @@ pub fn Grid.cell_at(self, distance: F64, depth: F64) -> CellIndex? {
   CellIndex { row: try bracket(@distances, distance), column: try bracket(@depths, depth) }
 }
 
+// Whether the cells that begin at this row touch a malformed one.
+pub fn Grid.is_malformed_at(self, row: Size) -> Bool {
+  @rows[row].is_empty() or @rows[row + 1].is_empty()
+}
+
 // Returns none if the cell touches a malformed row.
 pub fn Grid.cell(self, index: CellIndex) -> Cell? {
   CellIndex { row, column } = index
+  if @is_malformed_at(row) { return none }
   (near_times, far_times) = (@rows[row], @rows[row + 1])
-  if near_times.is_empty() or far_times.is_empty() { return none }
   Cell {
     near: @distances[row],
     far: @distances[row + 1],

@@ -30,9 +30,12 @@ pub type TravelTimes {
   table_set: TableSet,
   checksum: u64,
   pub readonly grids: List<Grid>,
-  // Each crash takes milliseconds and prints a report, so known damage isn't tried again.
+  // Each crash loads every table again and prints a report, so known damage isn't tried again.
   damage: Set<Damage> = Set(),
+  // Once one malformed row has crashed the library, the others aren't tried at all.
+  has_crashed_on_malformed_row: Bool = false,
 }
+  claim if @has_crashed_on_malformed_row { @damage.size > 0 }
 
 // Only main's own task may call this.
 pub fn TravelTimes.load(folder: grants.Readable) -> TravelTimes {
@@ -123,6 +126,21 @@ pub spec fn TravelTimes.follows(self, earlier: TravelTimes) -> Bool {
   identical(@grids, earlier.grids) and every damage in earlier.damage { @damage.has(damage) }
 }
 
+// Any new damage is beside a malformed row, and such a row had already crashed the library.
+spec fn TravelTimes.has_only_foreseen_damage_since(self, earlier: TravelTimes) -> Bool {
+  @has_crashed_on_malformed_row == earlier.has_crashed_on_malformed_row
+    and every damage in @damage {
+      earlier.damage.has(damage)
+        or (earlier.has_crashed_on_malformed_row and is_beside_malformed_row(damage, @grids))
+    }
+}
+
+spec fn is_beside_malformed_row(damage: Damage, grids: [Grid]) -> Bool {
+  if damage.table >= grids.size { return false }
+  rows = grids[damage.table].rows
+  damage.row + 1 < rows.size and (rows[damage.row].is_empty() or rows[damage.row + 1].is_empty())
+}
+
 // Answers each query, in order.
 pub fn TravelTimes.look_up(edit self, queries: [Query]) -> List<Lookup> {
   claim @follows(old self)
@@ -131,9 +149,9 @@ pub fn TravelTimes.look_up(edit self, queries: [Query]) -> List<Lookup> {
       and every at in 0..queries.size { @may_answer(queries[at], result[at]) }
   }
 
-  // No damage is recorded while the library's answers are right.
+  // While the library's answers are right, the only new damage is a crash that was foreseen.
   claim if every TravelTimes.ask(_, batch) returned answer { is_right(answer, batch, @grids) } {
-    identical(@damage, old @damage)
+    @has_only_foreseen_damage_since(old self)
   }
 
   // Each query that's worth asking has a position in the batch.
@@ -144,7 +162,7 @@ pub fn TravelTimes.look_up(edit self, queries: [Query]) -> List<Lookup> {
       if positions[i] is some(n) { n < asked.size and identical(asked[n], queries[i]) }
     }
 
-    if @refusal(query) is none {
+    if @refusal(query) is none and not @foresees_crash(query) {
       positions.push(asked.size)
       asked.push(query)
     } else {
@@ -197,6 +215,14 @@ fn TravelTimes.refusal(self, query: Query) -> Lookup? {
   none
 }
 
+fn TravelTimes.foresees_crash(self, query: Query) -> Bool {
+  @has_crashed_on_malformed_row and @touches_malformed_row(query)
+}
+
+fn TravelTimes.touches_malformed_row(self, query: Query) -> Bool {
+  @cell_of(query) is some(cell) and @grids[query.table].is_malformed_at(cell.row)
+}
+
 fn damage_at(query: Query, cell: CellIndex, fault: Fault) -> Damage {
   Damage {
     table: query.table,
@@ -223,18 +249,24 @@ fn TravelTimes.look_up_alone(edit self, query: Query) -> Lookup {
   claim @follows(old self)
   claim if succeeds { @may_answer(query, result) }
 
-  // New damage is where this query is, and takes two failures of it by itself.
+  // New damage is where this query is, and takes two failures of it by itself unless it's foreseen.
   claim every damage in @damage {
     (old @damage).has(damage)
       or (succeeds and result is :failed(fault) and is_blamed_on(damage, query, fault, @grids))
   }
 
   claim before TravelTimes.ask(_, batch) { identical(batch, [query][..]) }
-  claim identical(@damage, old @damage)
+  claim @has_only_foreseen_damage_since(old self)
     or (TravelTimes.ask.calls.size == 2
       and every TravelTimes.ask(_, batch) returned answer { not is_right(answer, batch, @grids) })
 
   if @refusal(query) is some(refusal) { return refusal }
+
+  cell = @cell_of(query) else panic("a query outside the grid was refused above")
+  if @foresees_crash(query) {
+    @damage.add(damage_at(query, cell, :crash))
+    return :failed(:crash)
+  }
 
   var fault = Fault.crash
   for _ in 0..attempts {
@@ -247,8 +279,8 @@ fn TravelTimes.look_up_alone(edit self, query: Query) -> Lookup {
     }
   }
 
-  cell = @cell_of(query) else panic("a query outside the grid was refused above")
   @damage.add(damage_at(query, cell, fault))
+  if fault is :crash and @touches_malformed_row(query) { @has_crashed_on_malformed_row = true }
   :failed(fault)
 }
 
