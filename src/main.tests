@@ -235,6 +235,14 @@ test "bad input is refused, and nothing is written" with scenarios {
   })
 }
 
+test "a catalog whose lines end in CR alone is refused" with scenarios {
+  with_example(() => {
+    write_file("catalog", lines_of("catalog").join("\r"))
+    expect run_command("{inputs} --out new")
+      == refused("catalog:1: expected each line to end with LF or CR LF, and not CR alone")
+  })
+}
+
 test "nothing is written if the tables change during the run" with scenarios {
   with_example(() => {
     Tables.interpolate.answer_next(Reply { times: List.filled(7, none), checksum: 0 })
