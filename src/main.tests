@@ -243,6 +243,40 @@ test "a catalog whose lines end in CR alone is refused" with scenarios {
   })
 }
 
+table Ending | text: Str {
+  lf         | "\n"
+  cr_lf      | "\r\n"
+  cr_cr_lf   | "\r\r\n"
+  lf_cr      | "\n\r"
+  cr         | "\r"
+}
+
+type InputFile = catalog | stations
+
+test "however a line ends, the next is never lost without a word" (
+  file: InputFile,
+  number: u8,
+  ending: Ending,
+) with scenarios {
+  with_example(() => {
+    expect run_command("{inputs} --out plain").exit_code == 0
+    lines = lines_of("./{file.name}")
+    before = 1 + Int(number) % (lines.size - 1)
+    write_file(
+      "./{file.name}",
+      lines[..before].join("\n") + ending.text + lines[before..].join("\n"),
+    )
+
+    run = run_command("{inputs} --out new")
+    if ending is :cr {
+      expect run.exit_code == 2 and run.stderr.starts_with("relocate: {file.name}:{before}: ")
+    } else {
+      expect read_file("new/events.csv") == read_file("plain/events.csv")
+      expect read_file("new/stations.csv") == read_file("plain/stations.csv")
+    }
+  })
+}
+
 test "nothing is written if the tables change during the run" with scenarios {
   with_example(() => {
     Tables.interpolate.answer_next(Reply { times: List.filled(7, none), checksum: 0 })
