@@ -2,6 +2,7 @@
 import ./earth { Place }
 
 pub table Problem  | message: Str {
+  lone_cr          | "expected each line to end with LF or CR LF, and not CR alone"
   not_a_station    | "expected CODE LATITUDE LONGITUDE"
   not_an_event     | "expected event ID TIME LATITUDE LONGITUDE DEPTH"
   not_a_pick       | "expected pick STATION PHASE TIME"
@@ -16,6 +17,13 @@ pub table Problem  | message: Str {
 }
 
 pub data BadLine { number: Int, problem: Problem }
+
+// What follows a CR in the middle of a line would pass for a comment or extra words.
+pub fn check_line_endings(text: Str) {
+  for at, line in text.lines() {
+    if line.trim().has('\r') { fail BadLine { number: at + 1, problem: :lone_cr } }
+  }
+}
 
 // Splits at each LF, so that joining the lines gives the text back, apart from a byte-order mark.
 pub fn lines(text: Str) -> List<Text> {

@@ -38,7 +38,10 @@ fn bad_input(message: Str) -> Failure { Failure { exit: :bad_input, message } }
 
 fn read_input<T: Owned>(file: cli.File, parse: fn(Str) -> T fails BadLine) -> T {
   text = io.read_text(file.path()) catch e { fail bad_input(e.unquoted()) }
-  parse(text) catch bad {
+  {
+    fields.check_line_endings(text)
+    parse(text)
+  } catch bad {
     fail bad_input("{file.text()}:{bad.number}: {bad.problem.message}")
   }
 }
