@@ -235,6 +235,13 @@ test "bad input is refused, and nothing is written" with scenarios {
   })
 }
 
+test "a line that isn't UTF-8 is refused by its number" with scenarios {
+  with_example(() => {
+    write_file("stations", concat([example_stations, "PENA 35.1 -117.2 Pe", [0xf1], "as\n"]))
+    expect run_command("{inputs} --out new") == refused("stations:9: expected UTF-8 text")
+  })
+}
+
 test "a catalog whose lines end in CR alone is refused" with scenarios {
   with_example(() => {
     write_file("catalog", lines_of("catalog").join("\r"))
