@@ -284,6 +284,24 @@ test "however a line ends, the next is never lost without a word" (
   })
 }
 
+test "whatever is added to a line, a refusal names that line" (
+  file: InputFile,
+  number: u8,
+  added: List<u8>,
+) with scenarios {
+  with_example(() => {
+    var lines = lines_of("./{file.name}").map(line => copy line.bytes)
+    at = Int(number) % lines.size
+    lines[at].extend(added.filter(byte => byte != '\n'))
+    write_file("./{file.name}", lines.join("\n"))
+
+    run = run_command("{inputs} --out new")
+    if run.exit_code != 0 {
+      expect run.exit_code == 2 and run.stderr.starts_with("relocate: {file.name}:{at + 1}: ")
+    }
+  })
+}
+
 test "nothing is written if the tables change during the run" with scenarios {
   with_example(() => {
     Tables.interpolate.answer_next(Reply { times: List.filled(7, none), checksum: 0 })
