@@ -20,7 +20,7 @@
 - A time is also impossible if it's missing for a query inside the grid, if its cell or corners aren't the table's, or if it or its slopes aren't what bilinear interpolation gives there.
 - A row is malformed unless it has one finite number for each depth. A negative time makes the cells around it unusable.
 - A table with bad nodes, or the wrong number of rows, is refused at the start, since its rows can't be matched with distances. Files whose names aren't plain ASCII ending in .tt are ignored.
-- A catalog or station line that can't be read, or a repeated ID or code, stops the run before any work, with its line number. That includes a line that ends in CR alone. A repeated pick counts twice.
+- A catalog or station line that can't be read, or a repeated ID or code, stops the run before any work, with its line number. That includes a line that isn't UTF-8, or that ends in CR alone. A repeated pick counts twice.
 - Distances are great circles on a sphere of radius 6,371 km. Station elevations aren't used, and all picks have the same weight, so a wrong pick pulls its event with it.
 - An event needs travel times for 4 picks from 3 stations. A move has to keep that many, and more than half of those that it had. So an event that starts above or below the tables is kept.
 - Depth stays within the range that all of the event's tables cover. An event that ends on that edge says so in events.csv.

@@ -2,6 +2,7 @@
 import ./earth { Place }
 
 pub table Problem  | message: Str {
+  not_utf8         | "expected UTF-8 text"
   lone_cr          | "expected each line to end with LF or CR LF, and not CR alone"
   not_a_station    | "expected CODE LATITUDE LONGITUDE"
   not_an_event     | "expected event ID TIME LATITUDE LONGITUDE DEPTH"
@@ -18,11 +19,18 @@ pub table Problem  | message: Str {
 
 pub data BadLine { number: Int, problem: Problem }
 
-// What follows a CR in the middle of a line would pass for a comment or extra words.
-pub fn check_line_endings(text: Str) {
-  for at, line in text.lines() {
-    if line.trim().has('\r') { fail BadLine { number: at + 1, problem: :lone_cr } }
+// Returns a file's text, if each of its lines can be split into words.
+pub fn decode(bytes: [u8]) -> Str {
+  var number = 0
+  for line in bytes.split('\n') {
+    number += 1
+    text = line.utf8() else fail BadLine { number, problem: :not_utf8 }
+
+    // What follows a CR in the middle of a line would pass for a comment or extra words.
+    if text.trim().has('\r') { fail BadLine { number, problem: :lone_cr } }
   }
+
+  bytes.utf8() else panic("every line is UTF-8")
 }
 
 // Splits at each LF, so that joining the lines gives the text back, apart from a byte-order mark.

@@ -37,11 +37,8 @@ data Failure { exit: Exit, message: Text }
 fn bad_input(message: Str) -> Failure { Failure { exit: :bad_input, message } }
 
 fn read_input<T: Owned>(file: cli.File, parse: fn(Str) -> T fails BadLine) -> T {
-  text = io.read_text(file.path()) catch e { fail bad_input(e.unquoted()) }
-  {
-    fields.check_line_endings(text)
-    parse(text)
-  } catch bad {
+  bytes = io.read(file.path()) catch e { fail bad_input(e.unquoted()) }
+  parse(fields.decode(bytes)) catch bad {
     fail bad_input("{file.text()}:{bad.number}: {bad.problem.message}")
   }
 }
