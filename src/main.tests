@@ -1,4 +1,5 @@
 // These tests run the real main on a simulated machine, with the real C library.
+import file_details
 import sim
 import time
 import server/scenarios { CommandResult, check_all_or_nothing, read_file, run_command, write_file }
@@ -316,6 +317,23 @@ test "earlier results are never overwritten" with scenarios {
     expect run_command("{inputs} --out new").exit_code == 0
     expect run_command("{inputs} --out new")
       == refused("new: the folder for the results isn't empty")
+  })
+}
+
+test "the results can go through a link to an empty folder" with scenarios {
+  with_example(() => {
+    scenarios.main_host()
+      .run_function(
+        () => {
+          io.make_folders("scratch")
+          file_details.make_symlink("scratch", "new")
+        } catch _ {
+          panic("the disk has room")
+        }
+      )
+
+    expect run_command("{inputs} --out {each("new", "new/")}").exit_code == 0
+    expect lines_of("scratch/events.csv").size == 4
   })
 }
 
