@@ -1,5 +1,7 @@
 // relocate CATALOG STATIONS TABLES --out FOLDER
 import cli
+import error
+import file_details
 import file_trees
 import grants
 import io
@@ -63,7 +65,7 @@ fn save(folder: Path, files: [(Text, Text)]) {
     allow_empty_target: true,
   }
 
-  file_trees.save_tree_with(folder, options, (edit tree) => {
+  file_trees.save_tree_with(file_details.resolve_link(folder), options, (edit tree) => {
     for (name, text) in files { tree.add_file(name, fill: add => add(text)) }
   })
 }
@@ -97,7 +99,12 @@ fn run(options: Options) -> Exit {
     ("stations.csv", to_csv(reports.station_header, results.station_rows())),
     ("skipped_picks.csv", to_csv(reports.skipped_pick_header, results.skipped_pick_rows())),
   ]) catch e {
-    fail Failure { exit: :lost_output, message: "can't save the results: {e.operator_message()}" }
+    reason: Text = match e {
+      error.Error(unsaved) => "{unsaved.operator_message()}"
+      io.Error(unresolved) => unresolved.unquoted()
+    }
+
+    fail Failure { exit: :lost_output, message: "can't save the results: {reason}" }
   }
 
   damage = results.damage_report()
