@@ -71,7 +71,8 @@ pub fn Results.summary(self) -> Text {
     outcome.start.readings.size - outcome.start.shared_picks(outcome.revised()).size
   })
 
-  "{@outcomes.size.with_noun("event", "events")}: {moved} relocated, {@outcomes.size - moved} kept, "
+  "{@outcomes.size.with_noun("event", "events")}: {moved.with_commas()} relocated, "
+    + "{(@outcomes.size - moved).with_commas()} kept, "
     + "{skipped.with_noun("pick", "picks")} skipped"
 }
 

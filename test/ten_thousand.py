@@ -83,7 +83,7 @@ assert skipped == [tuple(row[name] for name in columns) for row in read_csv("out
 
 kept = sum(row["status"] == "kept" for row in rows)
 lost = sum(skipped_by_station.values())
-assert printed[-1] == f"10,000 events: {10_000 - kept} relocated, {kept} kept, {lost:,} picks skipped", printed[-1]
+assert printed[-1] == f"10,000 events: {10_000 - kept:,} relocated, {kept:,} kept, {lost:,} picks skipped", printed[-1]
 
 summaries = read_csv("out/stations.csv")
 assert [row["station"] for row in summaries] == list(survey.stations)
