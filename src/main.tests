@@ -173,6 +173,90 @@ test "an event that can't leave its place still has its origin time mended" with
   })
 }
 
+// An event among the example's stations. Each pick is a station, a phase and the seconds past the
+// hour, as in "RIDG P 02.464".
+fn event_at(hour: Int, depth: Str, picks: [Text]) -> Text {
+  minute = "2026-01-01T{hour.zero_pad(2)}:00"
+  var lines = "event ev{hour} {minute}:00.800Z 35.73 -117.51 {depth} M2.1\n"
+  for pick in picks {
+    (name, some(seconds)) = pick.cut_last(' ') else panic("it has three words")
+    lines.add("  pick {name} {minute}:{seconds}Z\n")
+  }
+
+  lines
+}
+
+const seven_picks: List<Text> = [
+  "RIDG P 02.464", "RIDG S 04.224", "COSO P 07.141", "TRON P 03.099", "TRON S 05.313",
+  "JAWB P 10.805", "GARL P 05.987",
+]
+
+const three_picks: List<Text> = ["RIDG P 02.464", "COSO P 07.141", "TRON P 03.099"]
+
+// Each event's status and reason.
+fn verdicts_in(out: Str) -> List<Text> {
+  lines_of("{out}/events.csv")[1..].map(row => {
+    columns = row.split(',').list()
+    "{columns[1]}: {columns[8]}"
+  })
+}
+
+const relocated_from_top = "relocated: it started at the top of the tables"
+const kept_outside = "kept: its depth is outside the tables"
+
+test "an event just above the tables starts from their top" with scenarios {
+  with_example(() => {
+    write_file("catalog", event_at(1, "-0.2", seven_picks + ["AFAR P 42.146"]))
+    expect run_command("catalog stations testdata/coarse --out new")
+      == CommandResult { stdout: "1 event: 1 relocated, 0 kept, 1 pick skipped\n" }
+    expect verdicts_in("new") == [relocated_from_top]
+    expect lines_of("new/skipped_picks.csv")[1]
+      == "ev1,AFAR,P,start,254.535,0.000,it's outside the table's grid"
+  })
+}
+
+test "an event is kept if it's over 5 km above the tables, or below them" with scenarios {
+  with_example(() => {
+    write_file(
+      "catalog",
+      event_at(1, "-5", seven_picks)
+        + event_at(2, "-5.001", seven_picks)
+        + event_at(3, "40.001", seven_picks),
+    )
+    expect run_command("catalog stations testdata/coarse --out new")
+      == CommandResult { stdout: "3 events: 1 relocated, 2 kept, 14 picks skipped\n" }
+    expect verdicts_in("new") == [relocated_from_top, kept_outside, kept_outside]
+  })
+}
+
+test "an event's top is that of its own picks' tables" with scenarios {
+  with_example(() => {
+    // P begins at a depth of 0, and S at 2 km.
+    p_picks = seven_picks.filter(pick => pick.contains(" P "))
+    picks = p_picks + ["RIDG S 04.203", "TRON S 05.297"]
+    write_file(
+      "catalog",
+      event_at(1, "-3", picks) + event_at(2, "-3.5", picks) + event_at(3, "-3.5", p_picks),
+    )
+    expect run_command("catalog stations testdata/staggered --out new")
+      == CommandResult { stdout: "3 events: 2 relocated, 1 kept, 7 picks skipped\n" }
+    expect verdicts_in("new") == [relocated_from_top, kept_outside, relocated_from_top]
+  })
+}
+
+test "an event that's kept after starting at the top hasn't moved" with scenarios {
+  with_example(() => {
+    write_file("catalog", event_at(1, "-1", three_picks))
+    expect run_command("catalog stations testdata/coarse --out new")
+      == CommandResult { stdout: "1 event: 0 relocated, 1 kept, 0 picks skipped\n" }
+    expect verdicts_in("new") == [
+      "kept: it needs travel times for 4 picks from 3 stations; it started at the top of the tables",
+    ]
+    expect lines_of("new/events.csv")[1].starts_with("ev1,kept,0,0.000,3,")
+    expect read_file("new/catalog.txt") == read_file("catalog")
+  })
+}
+
 test "an impossible time is reported, and the results are still written" with scenarios {
   with_example(() => {
     sim.allow_panics(3)
