@@ -257,6 +257,81 @@ test "an event that's kept after starting at the top hasn't moved" with scenario
   })
 }
 
+// The depths in meters that each phase's table covers, in testdata/staggered.
+table depths_of(phase: Str) -> (Int, Int)? {
+  "P"  => (0, 40_000)
+  "S"  => (2000, 40_000)
+  "Pg" => (8300, 30_000)
+  "Sg" => (-2000, 1500)
+  else => none
+}
+
+// A plain model of the depth that an event starts from. It's none if that's outside the tables.
+fn plain_start(meters: Int, phases: [Str]) -> Int? {
+  ranges = phases.filter_map(phase => depths_of(phase))
+  if ranges.is_empty() or ranges.any(((top, bottom)) => top <= meters <= bottom) { return meters }
+  if ranges.any(((top, _)) => meters > top) { return none }
+  for depth in meters..=meters + 5000 {
+    if ranges.all(((top, bottom)) => top <= depth <= bottom) { return depth }
+  }
+
+  none
+}
+
+fn in_km(meters: Int) -> Text { (F64(meters) / 1000.0).to_fixed(3) }
+
+fn columns_of_first_event(out: Str) -> List<Text> {
+  lines_of("{out}/events.csv")[1].split(',').map(column => copy column)
+}
+
+test "at any depth, an event fares just as one that's listed at its start" with scenarios {
+  phases: List<Str> = [each("P", "S", "Pg", "Sg"), each("P", "Sg", "Lg")]
+  meters = each(-2000, 0, 1500, 2000, 8300, 40_000) + each(-5001, -5000, -1, 0, 1)
+  picks = seven_picks.map(pick => {
+    if pick.contains(" P ") {
+      pick.replace(" P ", " {phases[0]} ")
+    } else {
+      pick.replace(" S ", " {phases[1]} ")
+    }
+  })
+
+  with_example(() => {
+    write_file("catalog", event_at(1, in_km(meters), picks))
+    expect run_command("catalog stations testdata/staggered --out new").exit_code == 0
+    var row = columns_of_first_event("new")
+    if row[1] == "kept" {
+      expect read_file("new/catalog.txt") == read_file("catalog") and row[3] == "0.000"
+    }
+
+    start = plain_start(meters, phases) else {
+      expect verdicts_in("new") == [kept_outside]
+      return
+    }
+
+    write_file("listed", event_at(1, in_km(start), picks))
+    expect run_command("listed stations testdata/staggered --out twin").exit_code == 0
+    expect read_file("new/stations.csv") == read_file("twin/stations.csv")
+    expect read_file("new/skipped_picks.csv") == read_file("twin/skipped_picks.csv")
+
+    var expected = columns_of_first_event("twin")
+    expect not expected[8].contains("outside the tables") and not expected[8].contains("started")
+    if start != meters {
+      if not expected[8].is_empty() { expected[8].add("; ") }
+      expected[8].add("it started at the top of the tables")
+    }
+
+    if expected[1] == "relocated" {
+      expect read_file("new/catalog.txt") == read_file("twin/catalog.txt")
+      from = catalog.hypocenter_on(lines_of("catalog")[0], "ev1") else panic("it's the first line")
+      to = catalog.hypocenter_on(lines_of("new/catalog.txt")[0], "ev1")
+        else panic("it's the first line")
+      expected[3] = from.place.route_to(to.place).distance.hypot(to.depth - from.depth).to_fixed(3)
+    }
+
+    expect row == expected
+  })
+}
+
 test "an impossible time is reported, and the results are still written" with scenarios {
   with_example(() => {
     sim.allow_panics(3)
