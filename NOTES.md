@@ -4,14 +4,13 @@
 - **Whose crash?** "After a crash" is taken to mean the C library's. If the command itself is killed, it has written nothing, and the next run starts from the beginning. The same goes if the library is killed during its first load of the tables, which `reopen` can't retry.
 - **Which residuals are summed?** A move can take a pick out of the grid or bring one in, so the two locations may have different picks. To be safe, the sum mustn't rise under either reading: over the picks that both locations have, or over all that each has. That can keep an event where it was though its other picks fit far better elsewhere.
 - **Should a wrong pick count in full?** It does. One pick of eight that's 10 s late moves its event 10 km from the truth, and only `ssr_after` shows it. So does a table's filler for "no arrival", such as 9999, which is taken as a time. Dropping or down-weighting outliers would need a rule from the owner.
-- **Should an event that starts above or below the tables be moved into them?** It's kept, even at a depth of -0.2 km, since it has no starting residuals to compare with.
 - **Should an event be moved if its two locations share too few picks?** It's kept, even if the new one has plenty. With five stations each and badly damaged tables, that's 4% of events.
 - **Should a repeated pick count toward the four that an event needs?** It does, so three different picks and a repeat give a perfect fit at a depth that means nothing.
 - **Do leap seconds matter?** They're ignored, so picks after one are a second early for an event that began before it. In a trial that put the depth 6 km out.
 - **The file formats are ours,** since the spec gives none. README.md describes them.
 
 ## Rules that must always hold
-1. No event comes out fitting its picks worse than it went in. If it would, it keeps its old location and is listed with the reason.
+1. No event comes out fitting its picks worse than at its start. If it would, it keeps its old location and is listed with the reason. A kept event's line is unchanged.
 2. Once the tables are loaded, a crash of the library doesn't end the run, and doesn't make any event repeat or skip an iteration.
 3. Every travel time comes from the grid cell that brackets its distance and depth. It's never negative, and never outside the range of that cell's four times.
 4. Nothing is extrapolated. A query outside the grid is reported.
@@ -27,8 +26,9 @@
 - A table with bad nodes, or the wrong number of rows, is refused at the start, since its rows can't be matched with distances. Files whose names aren't plain ASCII ending in .tt are ignored.
 - A catalog or station line that can't be read, isn't UTF-8, ends in CR alone or repeats an ID or code stops the run before any work, with its line number.
 - Distances are great circles on a sphere of radius 6,371 km. Station elevations aren't used, and all picks have the same weight, so a wrong pick pulls its event with it.
-- An event needs travel times for 4 picks from 3 stations. A move has to keep that many, and more than half of those that it had. So an event that starts above or below the tables is kept.
-- Depth stays within the range that all of the event's tables cover. An event that ends on that edge says so in events.csv.
+- An event needs travel times for 4 picks from 3 stations. A move has to keep that many, and more than half of those that it had.
+- An event whose tables share no depth has no top, so it's kept if it's above them. The 5 km above a top allow a micrometer for rounding.
+- Depth stays within the range that's covered by every table that gives the event a travel time. An event that ends on that edge says so in events.csv.
 - The residuals have settled when no move that's tried lowers their sum of squares by 0.01%. An event that reaches the limit on iterations is still moved if it fits no worse, and says so.
 - A pick that the moves of two iterations would take out of the tables no longer steers the search. It still counts in the final comparison and the reports.
 - An event "may have stopped short" in events.csv if it's left where its search settled, and a pick that has a travel time there no longer steers, or was lost by one of the last moves that were tried. It's still moved if it fits no worse.

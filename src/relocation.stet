@@ -3,11 +3,13 @@ import ./catalog { Event, Pick }
 import ./earth { Hypocenter }
 import ./fit { Fit, sum_of_squares }
 import ./search { IterationLimit, Search, are_comparable, depth_limits, share_enough_picks }
+import ./start { Start }
 import ./stations { Stations }
 import ./travel_times { TravelTimes }
 
 // Why an event keeps its old location.
 pub table Reason  | message: Str {
+  outside_tables  | "its depth is outside the tables"
   too_few_picks   | "it needs travel times for 4 picks from 3 stations"
   no_better_move  | "no move lowers the sum of squared residuals"
   loses_picks     | "too few of its picks have travel times at the new location"
@@ -26,18 +28,22 @@ pub type Outcome {
   pub readonly ran_out_of_iterations: Bool,
   pub readonly is_held_back: Bool,
   pub readonly is_at_depth_limit: Bool,
+  pub readonly started_at_top: Bool,
 }
   claim if @verdict is :moved(end) { fits_no_worse(end, @start) }
 
 // The outcome is this event's own, and its verdict gives the true reason.
 pub spec fn Outcome.is_true_to(self, event: Event, stations: Stations, times: TravelTimes) -> Bool {
   picks = event.picks
+  from = Start.of(event, times.grids)
   can_move = share_enough_picks(@start, @start, picks)
-  identical(@start.hypocenter, event.hypocenter)
+  identical(@start.hypocenter, from.hypocenter(event))
+    and @started_at_top == (from is :at_top(_))
+    and (@verdict is :kept(:outside_tables)) == (from is :outside_tables)
     and @start.is_true_to(picks, stations, times)
     and @end.is_true_to(picks, stations, times)
     and match @verdict {
-      :kept(:too_few_picks) => not can_move and @iterations == 0
+      :kept(:outside_tables | :too_few_picks) => not can_move and @iterations == 0
       :kept(:no_better_move) => can_move and @iterations == 0 and not @ran_out_of_iterations
       else => can_move and @iterations > 0 and is_fair(@verdict, @start, @end, picks)
     }
@@ -51,7 +57,7 @@ spec fn is_fair(verdict: Verdict, start: Fit, end: Fit, picks: [Pick]) -> Bool {
     :kept(:would_fit_worse) =>
       share_enough_picks(start, end, picks) and not fits_no_worse(end, start)
     :kept(:loses_picks) => not share_enough_picks(start, end, picks)
-    :kept(:too_few_picks | :no_better_move) => false
+    :kept(:outside_tables | :too_few_picks | :no_better_move) => false
   }
 }
 
@@ -103,7 +109,7 @@ fn relocate(
 
   // An event with enough picks is searched for once, and the outcome has that search's results.
   claim Search.run.calls.size <= 1
-  claim if succeeds and result.verdict is not :kept(:too_few_picks) {
+  claim if succeeds and result.verdict is not :kept(:outside_tables | :too_few_picks) {
     any Search.run(start, _, _, _, limit) returned search {
       identical(start, result.start)
         and limit == max_iterations
@@ -116,7 +122,8 @@ fn relocate(
     }
   }
 
-  start = Fit.at(event.hypocenter, event.picks, stations, edit times)
+  from = Start.of(event, times.grids)
+  start = Fit.at(from.hypocenter(event), event.picks, stations, edit times)
   can_move = are_comparable(start, start, event.picks)
   search = if can_move {
     Search.run(start, event.picks, stations, edit times, max_iterations)
@@ -124,7 +131,9 @@ fn relocate(
     Search.from(start)
   }
 
-  verdict: Verdict = if not can_move {
+  verdict: Verdict = if from is :outside_tables {
+    :kept(:outside_tables)
+  } else if not can_move {
     :kept(:too_few_picks)
   } else if search.iterations == 0 {
     :kept(:no_better_move)
@@ -139,6 +148,7 @@ fn relocate(
     end: proof_only(search.fit),
     is_held_back: search.is_held_back and verdict is :moved(_) | :kept(:no_better_move),
     is_at_depth_limit: verdict is :moved(_) and (depth == top or depth == bottom),
+    started_at_top: from is :at_top(_),
     verdict,
     iterations: search.iterations,
     outside_queries: search.outside_queries,
@@ -160,7 +170,7 @@ fn judge(start: Fit, end: Fit, picks: [Pick]) -> Verdict {
   if is_no_worse { :moved(end) } else { :kept(:would_fit_worse) }
 }
 
-// The fit of the location that goes in the revised catalog.
+// The fit of the new location, or of the start if the event is kept.
 pub fn Outcome.revised(self) -> read Fit {
   if @verdict is :moved(fit) { fit } else { @start }
 }

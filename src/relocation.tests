@@ -39,9 +39,21 @@ test "an event needs four picks from three stations" {
   expect outcome.verdict == :kept(:too_few_picks) and not outcome.ran_out_of_iterations
 }
 
-test "an event that starts above the tables isn't extrapolated" {
-  outcome = outcome_of(hypocenter(0.0, 0.0, -0.5), picks_from(hypocenter(0.0, 0.0, 12.0)))
-  expect outcome.verdict == :kept(:too_few_picks) and outcome.outside_queries == 10
+test "an event that's far above the tables isn't extrapolated" {
+  outcome = outcome_of(hypocenter(0.0, 0.0, -5.5), picks_from(hypocenter(0.0, 0.0, 12.0)))
+  expect outcome.verdict == :kept(:outside_tables) and outcome.outside_queries == 10
+}
+
+test "an event that fits best at the top is kept, though it was listed above" {
+  var picks = picks_from(hypocenter(3.0, 2.0, 0.0))
+  for edit pick in picks {
+    if pick.station == "MID" { pick.time -= 200ms }
+  }
+
+  best = outcome_of(hypocenter(3.0, 2.0, 4.0), picks).revised().hypocenter
+  outcome = outcome_of(Hypocenter { ..best, depth: -0.5 }, picks)
+  expect outcome.verdict == :kept(:no_better_move) and outcome.started_at_top
+  expect outcome.start.hypocenter == best and outcome.outside_queries == 0
 }
 
 test "stopping early, and stopping at the tables' edge, are both noted" {
@@ -120,7 +132,8 @@ test "however bad its picks are, no event ends up fitting worse" (
     Pick { ..pick, time: pick.time + 1ms * Int(any_pick.error_ms) }
   })
 
-  start = hypocenter(F64(east), F64(north), F64(depth))
-  revised = outcome_of(start, picks).new_hypocenter() else start
+  listed = hypocenter(F64(east), F64(north), F64(depth))
+  start = Hypocenter { ..listed, depth: max(listed.depth, 0.0) }
+  revised = outcome_of(listed, picks).new_hypocenter() else start
   expect plain_misfit(revised, picks) <= plain_misfit(start, picks)
 }

@@ -5,6 +5,7 @@ import ./earth { Hypocenter }
 import ./fit { Fit, Gap, is_outside_grid }
 import ./least_squares { mean }
 import ./relocation { Outcome, are_outcomes_of }
+import ./start { Start }
 import ./stations { Stations }
 import ./travel_times { TravelTimes }
 
@@ -100,7 +101,7 @@ fn event_row(event: Event, outcome: Outcome) -> Row {
   claim is_row_of(result, event, outcome)
 
   (before, after) = (outcome.start, outcome.revised())
-  (from, to) = (before.hypocenter, after.hypocenter)
+  (from, to) = (event.hypocenter, outcome.new_hypocenter() else event.hypocenter)
   [
     event.id,
     if outcome.verdict is :moved(_) { "relocated" } else { "kept" },
@@ -123,6 +124,7 @@ fn remarks(outcome: Outcome) -> List<Str> {
   }
 
   if outcome.is_at_depth_limit { found.push("its depth is at the edge of the tables") }
+  if outcome.started_at_top { found.push("it started at the top of the tables") }
   found
 }
 
@@ -166,7 +168,7 @@ pub fn Results.skipped_pick_rows(self) -> List<Row> {
 
   // By the tables' own nodes, no pick is outside a grid without a row that says so.
   claim every at, event in @catalog.events {
-    @lists_outside(result, event, "start", event.hypocenter)
+    @lists_outside(result, event, "start", Start.of(event, @times.grids).hypocenter(event))
       and if @outcomes[at].verdict is :moved(fit) {
         @lists_outside(result, event, "revised", fit.hypocenter)
       } else {

@@ -1,0 +1,73 @@
+// The depth that an event starts from. Its tables are those for its picks' phases, and its top is
+// the shallowest depth that they all cover.
+import ./catalog { Event }
+import ./earth { Hypocenter }
+import ./grid { Grid }
+
+// An event may start this many kilometers below its catalog depth. The extra micrometer is for
+// rounding, which makes 8.3 - 3.3 more than 5.
+const max_drop = 5.000_000_001
+
+pub type Start = as_listed | at_top(F64) | outside_tables
+
+// The depths that a table covers.
+data Span { top: F64, bottom: F64 }
+
+pub fn Start.of(event: Event, grids: [Grid]) -> Start {
+  // An event that any of its tables covers is left at its own depth, as is one that has none.
+  claim (result is :as_listed)
+    == ((every grid in grids { not is_table_of(grid, event) }) or any grid in grids {
+      is_table_of(grid, event) and covers(grid, event.hypocenter.depth)
+    })
+
+  claim if result is :at_top(top) { is_just_above(event, top, grids) }
+  claim if result is :outside_tables {
+    every grid in grids { not is_just_above(event, grid.depths[0], grids) }
+  }
+
+  spans = spans_for(event, grids)
+  depth = event.hypocenter.depth
+  if spans.is_empty() or spans.any(span => span.covers(depth)) { return :as_listed }
+
+  var top = spans[0].top
+  for span in spans {
+    if span.top > top { top = span.top }
+  }
+
+  if top - depth <= max_drop and spans.all(span => depth < span.top and span.covers(top)) {
+    :at_top(top)
+  } else {
+    :outside_tables
+  }
+}
+
+// This is the event's top, and the event is above all of its tables, by at most 5 km from here.
+spec fn is_just_above(event: Event, top: F64, grids: [Grid]) -> Bool {
+  depth = event.hypocenter.depth
+  top - depth <= 5.000_000_001
+    and (any grid in grids { is_table_of(grid, event) and identical(grid.depths[0], top) })
+    and every grid in grids {
+      if is_table_of(grid, event) { depth < grid.depths[0] and covers(grid, top) }
+    }
+}
+
+spec fn is_table_of(grid: Grid, event: Event) -> Bool {
+  any pick in event.picks { pick.phase == grid.phase }
+}
+
+spec fn covers(grid: Grid, depth: F64) -> Bool {
+  grid.depths[0] <= depth <= grid.depths[grid.depths.size - 1]
+}
+
+pub fn Start.hypocenter(self, event: Event) -> Hypocenter {
+  if self is :at_top(depth) { Hypocenter { ..event.hypocenter, depth } } else { event.hypocenter }
+}
+
+fn spans_for(event: Event, grids: [Grid]) -> List<Span> {
+  grids.filter_map(grid => {
+    if not event.picks.any(pick => pick.phase == grid.phase) { return none }
+    Span { top: grid.depths[0], bottom: grid.depths[grid.depths.size - 1] }
+  })
+}
+
+fn Span.covers(self, depth: F64) -> Bool { @top <= depth <= @bottom }
