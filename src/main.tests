@@ -332,6 +332,29 @@ test "at any depth, an event fares just as one that's listed at its start" with 
   })
 }
 
+test "a repeated pick doesn't count toward the four that an event needs" with scenarios {
+  with_example(() => {
+    (extra, skipped): (List<Text>, Str) = each(
+      (["TRON P 03.099"], "0 picks"),
+      (["TRON P 03.139", "RIDG P 02.434", "AFAR P 42.146"], "1 pick"),
+    )
+    write_file("catalog", event_at(1, "12", three_picks + extra))
+    expect run_command("catalog stations testdata/coarse --out new")
+      == CommandResult { stdout: "1 event: 0 relocated, 1 kept, {skipped} skipped\n" }
+    expect verdicts_in("new") == ["kept: it needs travel times for 4 picks from 3 stations"]
+    expect read_file("new/catalog.txt") == read_file("catalog")
+  })
+}
+
+test "a repeat of one of four different picks still counts in the reports" with scenarios {
+  with_example(() => {
+    write_file("catalog", event_at(1, "12", three_picks + ["TRON S 05.313", "TRON P 03.099"]))
+    expect run_command("catalog stations testdata/coarse --out new")
+      == CommandResult { stdout: "1 event: 1 relocated, 0 kept, 0 picks skipped\n" }
+    expect columns_of_first_event("new")[4] == "5"
+  })
+}
+
 test "an impossible time is reported, and the results are still written" with scenarios {
   with_example(() => {
     sim.allow_panics(3)

@@ -39,6 +39,14 @@ test "an event needs four picks from three stations" {
   expect outcome.verdict == :kept(:too_few_picks) and not outcome.ran_out_of_iterations
 }
 
+test "a move can't leave an event with three picks and a repeat" {
+  // After 2 of its 20 km, it would lose FAR.
+  p_picks = picks_from(hypocenter(20.0, 0.0, 12.0), ["FAR", "N", "E", "S", "S"])
+    .filter(pick => pick.phase == "P")
+  outcome = outcome_of(hypocenter(0.0, 0.0, 12.0), p_picks)
+  expect outcome.verdict is :moved(_) and outcome.revised().gap(0) is none
+}
+
 test "an event that's far above the tables isn't extrapolated" {
   outcome = outcome_of(hypocenter(0.0, 0.0, -5.5), picks_from(hypocenter(0.0, 0.0, 12.0)))
   expect outcome.verdict == :kept(:outside_tables) and outcome.outside_queries == 10
