@@ -217,15 +217,27 @@ spec fn differs_only_in_origin(next: Fit, trial: Fit) -> Bool {
     and identical(next.hypocenter.depth, trial.hypocenter.depth)
 }
 
-// Both fits have times for 4 picks from 3 stations, which are more than half of those that the
-// first has times for.
+// Both fits have times for 4 different pairs of station and phase, from 3 stations, and for more
+// than half of the picks that the first has times for.
 pub spec fn share_enough_picks(before: Fit, after: Fit, picks: [Pick]) -> Bool {
   opaque
   positions = range_list(0, picks.size)
   shared = positions.filter(at => before.has_time(at) and after.has_time(at))
-  shared.size >= 4
+  has_four_different(shared.map(at => (picks[at].station.bytes, picks[at].phase.bytes)))
     and shared.size * 2 > positions.count(at => before.has_time(at))
     and has_three_different(shared.map(at => picks[at].station.bytes))
+}
+
+spec fn has_four_different(pairs: [([u8], [u8])]) -> Bool {
+  any a in pairs {
+    any b in pairs {
+      any c in pairs {
+        any d in pairs {
+          a != b and a != c and a != d and b != c and b != d and c != d
+        }
+      }
+    }
+  }
 }
 
 spec fn has_three_different(codes: [[u8]]) -> Bool {
