@@ -5,7 +5,6 @@
 - **Which residuals are summed?** A move can take a pick out of the grid or bring one in, so the two locations may have different picks. To be safe, the sum mustn't rise under either reading: over the picks that both locations have, or over all that each has. That can keep an event where it was though its other picks fit far better elsewhere.
 - **Should a wrong pick count in full?** It does. One pick of eight that's 10 s late moves its event 10 km from the truth, and only `ssr_after` shows it. So does a table's filler for "no arrival", such as 9999, which is taken as a time. Dropping or down-weighting outliers would need a rule from the owner.
 - **Should an event be moved if its two locations share too few picks?** It's kept, even if the new one has plenty. With five stations each and badly damaged tables, that's 4% of events.
-- **Should a repeated pick count toward the four that an event needs?** It does, so three different picks and a repeat give a perfect fit at a depth that means nothing.
 - **Do leap seconds matter?** They're ignored, so picks after one are a second early for an event that began before it. In a trial that put the depth 6 km out.
 - **The file formats are ours,** since the spec gives none. README.md describes them.
 
@@ -17,6 +16,7 @@
 5. No event or pick goes missing from the catalog.
 6. One run uses one velocity model, even if the tables are loaded again after a crash.
 7. If the library's failure costs a pick its travel time, the run says where, and doesn't exit with 0.
+8. No event is relocated on fewer than four different pairs of station and phase.
 
 ## Other rules
 - The library is asked about a query by itself twice before that part of the table is given up on. A crash then rules out every depth between the cell's two distances, and an impossible time rules out just the cell. The event carries on with its other picks.
@@ -26,7 +26,7 @@
 - A table with bad nodes, or the wrong number of rows, is refused at the start, since its rows can't be matched with distances. Files whose names aren't plain ASCII ending in .tt are ignored.
 - A catalog or station line that can't be read, isn't UTF-8, ends in CR alone or repeats an ID or code stops the run before any work, with its line number.
 - Distances are great circles on a sphere of radius 6,371 km. Station elevations aren't used, and all picks have the same weight, so a wrong pick pulls its event with it.
-- An event needs travel times for 4 picks from 3 stations. A move has to keep that many, and more than half of those that it had.
+- An event needs travel times for 4 picks from 3 stations. A move has to keep that many, and more than half of those that it had. Picks with the same station and phase count as one toward the four, even if their times differ. Everywhere else, each of them counts.
 - An event whose tables share no depth has no top, so it's kept if it's above them. The 5 km above a top allow a micrometer for rounding.
 - Depth stays within the range that's covered by every table that gives the event a travel time. An event that ends on that edge says so in events.csv.
 - The residuals have settled when no move that's tried lowers their sum of squares by 0.01%. An event that reaches the limit on iterations is still moved if it fits no worse, and says so.

@@ -43,7 +43,8 @@ pub spec fn Outcome.is_true_to(self, event: Event, stations: Stations, times: Tr
     and @start.is_true_to(picks, stations, times)
     and @end.is_true_to(picks, stations, times)
     and match @verdict {
-      :kept(:outside_tables | :too_few_picks) => not can_move and @iterations == 0
+      :kept(:outside_tables) => @iterations == 0
+      :kept(:too_few_picks) => not can_move and @iterations == 0
       :kept(:no_better_move) => can_move and @iterations == 0 and not @ran_out_of_iterations
       else => can_move and @iterations > 0 and is_fair(@verdict, @start, @end, picks)
     }
@@ -124,7 +125,7 @@ fn relocate(
 
   from = Start.of(event, times.grids)
   start = Fit.at(from.hypocenter(event), event.picks, stations, edit times)
-  can_move = are_comparable(start, start, event.picks)
+  can_move = from is not :outside_tables and are_comparable(start, start, event.picks)
   search = if can_move {
     Search.run(start, event.picks, stations, edit times, max_iterations)
   } else {

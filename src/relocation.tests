@@ -114,6 +114,24 @@ type Station = Int where 0 <= it < 6
 type Depth = Int where -1 <= it <= 41
 data AnyPick { station: Station, is_s: Bool, error_ms: i16 }
 
+fn to_picks(drawn: [AnyPick]) -> List<Pick> {
+  exact = picks_from(hypocenter(0.0, 0.0, 12.0), every_station)
+  drawn.map(any_pick => {
+    pick = exact[any_pick.station * 2 + if any_pick.is_s { 1 } else { 0 }]
+    Pick { ..pick, time: pick.time + 1ms * Int(any_pick.error_ms) }
+  })
+}
+
+test "however often three picks are repeated, they never move an event" (
+  three: [AnyPick; 3],
+  errors_ms: List<i16>,
+) {
+  repeats =
+    List.filled_by(errors_ms.size, at => AnyPick { ..three[at % 3], error_ms: errors_ms[at] })
+  outcome = outcome_of(hypocenter(-2.0, 1.0, 10.0), to_picks(three) + to_picks(repeats))
+  expect outcome.verdict == :kept(:too_few_picks)
+}
+
 // The sum of squared residuals, from fresh lookups and none of Fit's arithmetic.
 fn plain_misfit(at: Hypocenter, picks: [Pick]) -> F64 {
   var times = half_space(), total = 0.0
@@ -134,12 +152,7 @@ test "however bad its picks are, no event ends up fitting worse" (
   north: i8,
   depth: Depth,
 ) {
-  exact = picks_from(hypocenter(0.0, 0.0, 12.0), every_station)
-  picks = exact[..6] + extra.map(any_pick => {
-    pick = exact[any_pick.station * 2 + if any_pick.is_s { 1 } else { 0 }]
-    Pick { ..pick, time: pick.time + 1ms * Int(any_pick.error_ms) }
-  })
-
+  picks = picks_from(hypocenter(0.0, 0.0, 12.0), every_station)[..6] + to_picks(extra)
   listed = hypocenter(F64(east), F64(north), F64(depth))
   start = Hypocenter { ..listed, depth: max(listed.depth, 0.0) }
   revised = outcome_of(listed, picks).new_hypocenter() else start

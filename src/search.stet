@@ -229,6 +229,7 @@ pub spec fn share_enough_picks(before: Fit, after: Fit, picks: [Pick]) -> Bool {
 }
 
 spec fn has_four_different(pairs: [([u8], [u8])]) -> Bool {
+  opaque
   any a in pairs {
     any b in pairs {
       any c in pairs {
@@ -257,9 +258,29 @@ pub fn are_comparable(before: Fit, after: Fit, picks: [Pick]) -> Bool {
   claim result == share_enough_picks(before, after, picks)
 
   shared = before.shared_picks(after)
-  shared.size >= min_picks
-    and shared.size * 2 > before.shared_picks(before).size
+  timed = before.shared_picks(before)
+  prove timed.size == range_list(0, picks.size).count(at => before.has_time(at))
+
+  are_enough_pairs(shared.map(at => (picks[at].station.bytes, picks[at].phase.bytes)))
+    and shared.size * 2 > timed.size
     and are_enough_stations(shared.map(at => picks[at].station.bytes))
+}
+
+// A second pick of the same station and phase says nothing more about where the event is.
+fn are_enough_pairs(pairs: [([u8], [u8])]) -> Bool {
+  claim result == has_four_different(pairs)
+
+  var seen = List<([u8], [u8])>()
+  for at, pair in pairs {
+    invariant seen.size < 4 and seen.all_distinct(known => known)
+    invariant every known in seen { pairs.has(known) }
+    invariant every i in 0..at { seen.has(pairs[i]) }
+
+    seen.push_unique(pair)
+    if seen.size == min_picks { return true }
+  }
+
+  false
 }
 
 fn are_enough_stations(codes: [[u8]]) -> Bool {
