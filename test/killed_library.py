@@ -1,43 +1,24 @@
 #!/usr/bin/env python3
 """Kills the library's process in the middle of a run, with and without changing its tables."""
-import filecmp
 import os
 import signal
-import sys
-import time
+from library import expect_same_files, find_library, skip_without_proc
 from survey import Survey, start
 
-if not os.path.exists(f"/proc/self/task/{os.getpid()}/children"):
-    with open(os.environ["SKIP_FILE"], "w") as file:
-        file.write("it finds the library's process through Linux's /proc")
-    sys.exit(0)
+skip_without_proc()
 
 
-def descendants(pid):
-    for task in os.listdir(f"/proc/{pid}/task"):
-        with open(f"/proc/{pid}/task/{task}/children") as file:
-            for child in map(int, file.read().split()):
-                yield child
-                yield from descendants(child)
-
-
-def is_busy_library(pid):
+def is_busy(pid):
     """Loading takes far less than 50 ms, so by then it's interpolating."""
     with open(f"/proc/{pid}/stat") as file:
         ticks = sum(map(int, file.read().rpartition(")")[2].split()[11:13]))
-    return ".foreign/" in os.readlink(f"/proc/{pid}/exe") and ticks >= 0.05 * os.sysconf("SC_CLK_TCK")
+    return ticks >= 0.05 * os.sysconf("SC_CLK_TCK")
 
 
 def busy_library(run, killed=()):
-    while run.poll() is None:
-        try:
-            for pid in descendants(run.pid):
-                if pid not in killed and is_busy_library(pid):
-                    return pid
-        except OSError:
-            pass  # A process ended while it was being looked at.
-        time.sleep(0.005)
-    raise AssertionError("the run ended before its library could be killed")
+    library = find_library(run, is_busy, killed)
+    assert library, "the run ended before its library could be killed"
+    return library
 
 
 Survey(10_000, malformed_rows={})
@@ -51,8 +32,7 @@ for _ in range(3):
     killed.append(busy_library(run, killed))
     os.kill(killed[-1], signal.SIGKILL)
 assert run.communicate()[0] == summary and run.returncode == 0
-for name in ["catalog.txt", "events.csv", "stations.csv", "skipped_picks.csv"]:
-    assert filecmp.cmp(f"undisturbed/{name}", f"disturbed/{name}", shallow=False), name
+expect_same_files("undisturbed", "disturbed")
 
 
 def expect_stop(out, change_tables, message):
