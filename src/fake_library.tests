@@ -1,6 +1,7 @@
 // A real crash of the library fails any test, so this wraps it and panics in its place, which looks
 // the same to a caller. test/ has the real crashes.
-import ./tables { Query, Reply, TableSet, Tables, TravelTime }
+import grants
+import ./tables { Contents, Query, Reply, TableSet, Tables, TravelTime }
 
 // A panic while a shared value is being edited would end the test, so the count has its own port.
 pub port CallLog {
@@ -24,11 +25,23 @@ pub data CrashingLibrary {
   malformed_rows: List<F64> = [],  // The distances of rows in the first table.
 }
 
+fn CrashingLibrary.begin_call(self) {
+  if @crashing_calls.has(CallLog.next_call()) { panic("the library was killed") }
+}
+
 pub CrashingLibrary is Tables {
-  forward load, contents
+  fn load(self, folder: grants.Readable) -> TableSet {
+    @begin_call()
+    TableSet.load(folder)
+  }
+
+  fn contents(self, table_set: TableSet) -> Contents {
+    @begin_call()
+    table_set.contents()
+  }
 
   fn interpolate(self, table_set: TableSet, queries: [Query]) -> Reply {
-    if @crashing_calls.has(CallLog.next_call()) { panic("the library was killed") }
+    @begin_call()
     reply = table_set.interpolate(queries)
     for at, query in queries {
       if query.table == 0 and reply.times[at] is some(time) {

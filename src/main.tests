@@ -5,7 +5,7 @@ import time
 import server/scenarios { CommandResult, check_all_or_nothing, read_file, run_command, write_file }
 import ./catalog { Pick }
 import ./earth { Hypocenter }
-import ./fake_library { CallLog, Calls, Lie, LyingLibrary }
+import ./fake_library { CallLog, Calls, CrashingLibrary, Lie, LyingLibrary }
 import ./synthetic { hypocenter, network, picks_from }
 import ./tables { Reply, Tables }
 
@@ -483,6 +483,28 @@ test "whatever is added to a line, a refusal names that line" (
       expect run.exit_code == 2 and run.stderr.starts_with("relocate: {file.name}:{at + 1}: ")
     }
   })
+}
+
+test "whichever call crashes the library, the run gives the same results" with scenarios {
+  sim.allow_panics(1)
+  var calls = 0, expected = List<Text?>()
+  with CallLog = Calls {}, Tables = CrashingLibrary {} {
+    with_example(() => expected = all_output())
+    calls = CallLog.count
+  }
+
+  with CallLog = Calls {}, Tables = CrashingLibrary { crashing_calls: [each(0..calls)] } {
+    with_example(() => { expect all_output() == expected })
+    expect CallLog.count > calls
+  }
+}
+
+// Runs the command, and returns what it printed and saved.
+fn all_output() -> List<Text?> {
+  run = run_command("{inputs} --out new")
+  expect run.exit_code == 0
+  names = ["catalog.txt", "events.csv", "stations.csv", "skipped_picks.csv"]
+  [some(run.stdout)] + names.map(name => read_file("new/{name}"))
 }
 
 test "nothing is written if the tables change during the run" with scenarios {
