@@ -1,7 +1,7 @@
 # Notes
 
 ## Open questions
-- **Whose crash?** "After a crash" is taken to mean the C library's. If the command itself is killed, it has written nothing, and the next run starts from the beginning. The same goes if the library is killed during its first load of the tables, which `reopen` can't retry.
+- **Whose crash?** "After a crash" is taken to mean the C library's. If the command itself is killed, it has written nothing, and the next run starts from the beginning.
 - **Which residuals are summed?** A move can take a pick out of the grid or bring one in, so the two locations may have different picks. To be safe, the sum mustn't rise under either reading: over the picks that both locations have, or over all that each has. That can keep an event where it was though its other picks fit far better elsewhere.
 - **Should a wrong pick count in full?** It does. One pick of eight that's 10 s late moves its event 10 km from the truth, and only `ssr_after` shows it. So does a table's filler for "no arrival", such as 9999, which is taken as a time. Dropping or down-weighting outliers would need a rule from the owner.
 - **Should an event be moved if its two locations share too few picks?** It's kept, even if the new one has plenty. With five stations each and badly damaged tables, that's 4% of events.
@@ -10,7 +10,7 @@
 
 ## Rules that must always hold
 1. No event comes out fitting its picks worse than at its start. If it would, it keeps its old location and is listed with the reason. A kept event's line is unchanged.
-2. Once the tables are loaded, a crash of the library doesn't end the run, and doesn't make any event repeat or skip an iteration.
+2. A crash of the library doesn't end the run, and doesn't make any event repeat or skip an iteration.
 3. Every travel time comes from the grid cell that brackets its distance and depth. It's never negative, and never outside the range of that cell's four times.
 4. Nothing is extrapolated. A query outside the grid is reported.
 5. No event or pick goes missing from the catalog.

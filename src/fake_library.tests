@@ -1,6 +1,5 @@
 // A real crash of the library fails any test, so this wraps it and panics in its place, which looks
 // the same to a caller. test/ has the real crashes.
-import grants
 import ./tables { Contents, Query, Reply, TableSet, Tables, TravelTime }
 
 // A panic while a shared value is being edited would end the test, so the count has its own port.
@@ -30,10 +29,7 @@ fn CrashingLibrary.begin_call(self) {
 }
 
 pub CrashingLibrary is Tables {
-  fn load(self, folder: grants.Readable) -> TableSet {
-    @begin_call()
-    TableSet.load(folder)
-  }
+  forward open  // It does no work, and a crash in it can't be caught.
 
   fn contents(self, table_set: TableSet) -> Contents {
     @begin_call()
@@ -63,7 +59,7 @@ pub type Lie = no_time | wider_cell | other_times
 pub data LyingLibrary { lie: Lie, near: F64 }
 
 pub LyingLibrary is Tables {
-  forward load, contents
+  forward open, contents
 
   fn interpolate(self, table_set: TableSet, queries: [Query]) -> Reply {
     var reply = table_set.interpolate(queries)

@@ -507,6 +507,18 @@ fn all_output() -> List<Text?> {
   [some(run.stdout)] + names.map(name => read_file("new/{name}"))
 }
 
+test "nothing is written if the library keeps crashing as it loads" with scenarios {
+  sim.allow_panics(2)
+  with CallLog = Calls {}, Tables = CrashingLibrary { crashing_calls: [0, 1] } {
+    with_example(() => {
+      run = run_command("{inputs} --out new")
+      expect run
+        == refused("testdata/half_space: the library keeps crashing as it loads the tables")
+      expect read_file("new/catalog.txt") is none
+    })
+  }
+}
+
 test "nothing is written if the tables change during the run" with scenarios {
   with_example(() => {
     Tables.interpolate.answer_next(Reply { times: List.filled(7, none), checksum: 0 })

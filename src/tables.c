@@ -1,20 +1,48 @@
-// The C side of tables.stet, which only converts to and from ttlib's types.
+// The C side of tables.stet, which loads the tables when they're needed, and converts to and from
+// ttlib's types.
 // files: ttlib
 // cc: -Ittlib ttlib/load.c ttlib/interpolate.c
+#include <pthread.h>
 #include <stdlib.h>
+#include <string.h>
 #include "stet.h"
 #include "ttlib.h"
 
-static StetOutcome tables_TableSet_load(Text folder, StetOutcome ok(TableSet *result)) {
-  char error[512];
-  tt_set *set = tt_open(folder.data, error, sizeof error);
-  return set ? ok((TableSet *)set) : stet_fail("%s", error);
+struct TableSet {
+  char *folder;
+  pthread_mutex_t lock;
+  tt_set *set;  // NULL until the tables are loaded
+};
+
+static TableSet *tables_TableSet_open(Text folder) {
+  TableSet *self = calloc(1, sizeof *self);
+  if (!self || !(self->folder = strdup(folder.data)) || pthread_mutex_init(&self->lock, NULL)) abort();
+  return self;
 }
 
-static void tables_free_TableSet(TableSet *self) { tt_close((tt_set *)self); }
+static void tables_free_TableSet(TableSet *self) {
+  if (self->set) tt_close(self->set);
+  pthread_mutex_destroy(&self->lock);
+  free(self->folder);
+  free(self);
+}
 
-static Contents tables_TableSet_contents(TableSet *self) {
-  const tt_set *set = (const tt_set *)self;
+typedef struct { char text[512]; } LoadError;
+
+// Loads the tables if this process hasn't yet. On failure, returns NULL and fills `error`.
+static const tt_set *loaded(TableSet *self, LoadError *error) {
+  pthread_mutex_lock(&self->lock);
+  if (!self->set) self->set = tt_open(self->folder, error->text, sizeof error->text);
+  const tt_set *set = self->set;
+  pthread_mutex_unlock(&self->lock);
+  return set;
+}
+
+static StetOutcome tables_TableSet_contents(TableSet *self, StetOutcome ok(Contents result)) {
+  LoadError error;
+  const tt_set *set = loaded(self, &error);
+  if (!set) return stet_fail("%s", error.text);
+
   Contents contents = {.checksum = set->checksum};
   for (size_t i = 0; i < set->count; i++) {
     const tt_table *table = &set->tables[i];
@@ -28,7 +56,7 @@ static Contents tables_TableSet_contents(TableSet *self) {
     }
     stet_push(&contents.grids, grid);
   }
-  return contents;
+  return ok(contents);
 }
 
 static TravelTime to_travel_time(const tt_result *found) {
@@ -45,7 +73,13 @@ static TravelTime to_travel_time(const tt_result *found) {
 }
 
 static Reply tables_TableSet_interpolate(TableSet *self, QueryList queries) {
-  const tt_set *set = (const tt_set *)self;
+  LoadError error;
+  const tt_set *set = loaded(self, &error);
+  if (!set) {
+    stet_fail("%s", error.text);
+    return (Reply){0};
+  }
+
   TravelTimeOrNone *times = stet_allocate(queries.size * sizeof *times);
   for (size_t i = 0; i < queries.size; i++) {
     Query query = queries.data[i];

@@ -3,7 +3,7 @@ import glue
 import grants
 import ./grid { Cell, Grid }
 
-// The tables that the library has loaded.
+// A folder's tables, which the library loads when they're first used.
 pub foreign type TableSet
 
 // `checksum` changes if the table files do.
@@ -52,10 +52,14 @@ fn TravelTime.is_bilinear_at(self, query: Query) -> Bool {
 fn blend(from: F64, to: F64, share: F64) -> F64 { from + share * (to - from) }
 
 pub port Tables {
-  TableSet.load(folder: grants.Readable) -> TableSet fails glue.LibraryError
-  TableSet.contents(self) readonly -> Contents
+  // A crash in the call that makes a handle can't be caught, so this only notes the folder's name.
+  TableSet.open(folder: grants.Readable) -> TableSet
 
-  // The library crashes if a query's cell touches a malformed row.
+  // Fails if the tables can't be loaded.
+  TableSet.contents(self) readonly -> Contents fails glue.LibraryError
+
+  // Panics if the tables can't be loaded. The library crashes if a query's cell touches a malformed
+  // row.
   TableSet.interpolate(self, queries: [Query]) readonly -> Reply
     guarded claim result.times.size == queries.size
     guarded claim every i in 0..queries.size {

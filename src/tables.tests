@@ -3,20 +3,20 @@ import sim
 import tasks
 
 test "loads a table for each phase" {
-  grids = TableSet.load(grants.readable("testdata/half_space")).contents().grids
+  grids = TableSet.open(grants.readable("testdata/half_space")).contents().grids
   expect grids.map(grid => grid.phase).join(" ") == "P S"
   expect grids[0].distances.size == 23
   expect grids[1].depths == [0.0, 2.5, 5.0, 10.0, 15.0, 20.0, 30.0, 40.0]
 }
 
 test "a malformed row doesn't stop a table from loading" {
-  [grid] = TableSet.load(grants.readable("testdata/damaged")).contents().grids else panic("just P")
+  [grid] = TableSet.open(grants.readable("testdata/damaged")).contents().grids else panic("just P")
   expect grid.rows.map(row => row.size) == [3, 3, 3, 3, 3, 3, 0]
   expect grid.rows[2] == [4.0, 5.0, -1.0]
 }
 
 test "a row is malformed unless it has one finite number for each depth" {
-  [p, s] = TableSet.load(grants.readable("testdata/odd_rows")).contents().grids
+  [p, s] = TableSet.open(grants.readable("testdata/odd_rows")).contents().grids
     else panic("the hidden file is ignored")
   expect p.rows[0] == [1.5, 20.0] and p.rows[8] == [1.0, 2.0]
   expect p.rows[1..8].all(row => row.is_empty())
@@ -26,18 +26,18 @@ test "a row is malformed unless it has one finite number for each depth" {
 }
 
 test "the same times for another phase are another velocity model" {
-  expect TableSet.load(grants.readable("testdata/renamed")).contents().checksum
-    != TableSet.load(grants.readable("testdata/damaged")).contents().checksum
+  expect TableSet.open(grants.readable("testdata/renamed")).contents().checksum
+    != TableSet.open(grants.readable("testdata/damaged")).contents().checksum
 }
 
 test "only the same files give the same checksum" {
-  checksum = TableSet.load(grants.readable("testdata/half_space")).contents().checksum
-  expect TableSet.load(grants.readable("testdata/half_space")).contents().checksum == checksum
-  expect TableSet.load(grants.readable("testdata/damaged")).contents().checksum != checksum
+  checksum = TableSet.open(grants.readable("testdata/half_space")).contents().checksum
+  expect TableSet.open(grants.readable("testdata/half_space")).contents().checksum == checksum
+  expect TableSet.open(grants.readable("testdata/damaged")).contents().checksum != checksum
 }
 
 fn refusal(folder: grants.Readable) -> Text {
-  _ = TableSet.load(folder) catch e { return e.message }
+  _ = TableSet.open(folder).contents() catch e { return e.message }
   "loaded"
 }
 
@@ -60,7 +60,7 @@ fn time_at(tables: TableSet, distance: F64, depth: F64) -> TravelTime? {
 }
 
 test "interpolates between a cell's four corners" {
-  tables = TableSet.load(grants.readable("testdata/damaged"))
+  tables = TableSet.open(grants.readable("testdata/damaged"))
   expect time_at(tables, 2.5, 7.5) == TravelTime {
     seconds: 2.0,
     distance_slope: 0.2,
@@ -70,7 +70,7 @@ test "interpolates between a cell's four corners" {
 }
 
 test "the grid's edges are inside it, and nothing beyond them is" {
-  tables = TableSet.load(grants.readable("testdata/half_space"))
+  tables = TableSet.open(grants.readable("testdata/half_space"))
   expect time_at(tables, 0.0, 0.0)?.seconds == 0.0
   expect time_at(tables, 200.0, 40.0)?.seconds == 33.993
 
@@ -85,7 +85,7 @@ type Distance = Int where 0 <= it <= 2000
 type Depth = Int where 0 <= it <= 400
 
 test "agrees with a plain search and weighted corners" (tenths: Distance, depth_tenths: Depth) {
-  tables = TableSet.load(grants.readable("testdata/half_space"))
+  tables = TableSet.open(grants.readable("testdata/half_space"))
   grid = tables.contents().grids[0]
   (distance, depth) = (F64(tenths) / 10.0, F64(depth_tenths) / 10.0)
   i = grid.distances.find_last_where(node => node <= distance and node < 200.0) else panic("inside")
@@ -110,7 +110,7 @@ test "agrees with a plain search and weighted corners" (tenths: Distance, depth_
 
 test "a time from a cell with a negative corner never gets through" {
   sim.allow_panics(1)
-  tables = TableSet.load(grants.readable("testdata/damaged"))
+  tables = TableSet.open(grants.readable("testdata/damaged"))
   expect tasks.isolated(() => time_at(tables, 11.0, 6.0)) fails tasks.StopReport {
     reason: :panic,
     ..,
@@ -145,7 +145,7 @@ type Share = F64 where 0.0 <= it <= 1.0
 
 // The port's check would panic.
 test "rounding never spoils a sound time, however uneven the table" (across: Share, down: Share) {
-  tables = TableSet.load(grants.readable("testdata/uneven"))
+  tables = TableSet.open(grants.readable("testdata/uneven"))
   grid = tables.contents().grids[0]
   for distance in points_between(grid.distances, across) {
     for depth in points_between(grid.depths, down) {

@@ -1,5 +1,6 @@
 // Looks up travel times, and carries on when the library fails. Everything about a relocation is
 // kept outside the library's process, so a crash only costs the lookup that was in progress.
+import glue
 import grants
 import reopen
 import runtime
@@ -7,8 +8,8 @@ import tasks
 import ./grid { Cell, CellIndex, Grid, is_in_interval }
 import ./tables { Query, Reply, TableSet, Tables, TravelTime }
 
-// One crash may be bad luck, as when the library's process is killed. A query is only blamed once
-// it has failed this many times by itself.
+// One crash may be bad luck, as when the library's process is killed. A load is only given up, or
+// a query blamed, once it has failed this many times by itself.
 const attempts = 2
 
 // The ways that the library can fail.
@@ -41,9 +42,13 @@ pub type TravelTimes {
 pub fn TravelTimes.load(folder: grants.Readable) -> TravelTimes {
   claim if succeeds { not result.is_damaged() }
 
-  table_set = reopen.after_crash(() => TableSet.load(folder))
-  contents = table_set.contents()
-  TravelTimes { table_set, checksum: contents.checksum, grids: contents.grids }
+  table_set = reopen.after_crash(() => TableSet.open(folder))
+  for _ in 0..attempts {
+    contents = tasks.isolated(() => table_set.contents()) catch tasks.StopReport(_) { continue }
+    return TravelTimes { table_set, checksum: contents.checksum, grids: contents.grids }
+  }
+
+  fail glue.LibraryError { message: "the library keeps crashing as it loads the tables" }
 }
 
 pub fn TravelTimes.table_for(self, phase: Str) -> Size? {
