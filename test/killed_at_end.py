@@ -1,0 +1,29 @@
+#!/usr/bin/env python3
+"""Kills the library's process at many instants after the results are saved, as the run ends."""
+import contextlib
+import os
+import signal
+import time
+from library import find_library, skip_without_proc
+from survey import Survey, start
+
+skip_without_proc()
+
+Survey(20, malformed_rows={})
+summary = start("undisturbed").communicate()[0]
+
+for microseconds in range(0, 3000, 10):
+    out = f"after_{microseconds}"
+    run = start(out)
+    library = find_library(run, lambda _: True)
+    while run.poll() is None and not os.path.exists(out):
+        pass
+
+    # Sleeping would be too coarse.
+    instant = time.perf_counter() + microseconds / 1e6
+    while time.perf_counter() < instant:
+        pass
+    if library and run.poll() is None:
+        with contextlib.suppress(ProcessLookupError):
+            os.kill(library, signal.SIGKILL)
+    assert (run.communicate()[0], run.returncode) == (summary, 0), (out, run.returncode)
