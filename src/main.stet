@@ -6,6 +6,7 @@ import file_trees
 import grants
 import io
 import system
+import tasks
 import ./catalog { Catalog }
 import ./fields { BadLine }
 import ./relocation { relocate_all }
@@ -119,5 +120,6 @@ fn main() -> u8 {
     return io.report(failure.exit.code, "relocate: {system.unquoted_line(failure.message)}")
   }
 
-  exit.code
+  // Returning would wait for the library to end, and exit with 101 if it crashed meanwhile.
+  tasks.quit(exit.code)
 }
