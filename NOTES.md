@@ -1,12 +1,8 @@
 # Notes
 
 ## Open questions
-- **Whose crash?** "After a crash" is taken to mean the C library's. If the command itself is killed, it has written nothing, and the next run starts from the beginning.
-- **Which residuals are summed?** A move can take a pick out of the grid or bring one in, so the two locations may have different picks. To be safe, the sum mustn't rise under either reading: over the picks that both locations have, or over all that each has. That can keep an event where it was though its other picks fit far better elsewhere.
-- **Should a wrong pick count in full?** It does. One pick of eight that's 10 s late moves its event 10 km from the truth, and only `ssr_after` shows it. So does a table's filler for "no arrival", such as 9999, which is taken as a time. Dropping or down-weighting outliers would need a rule from the owner.
-- **Should an event be moved if its two locations share too few picks?** It's kept, even if the new one has plenty. With five stations each and badly damaged tables, that's 4% of events.
-- **Do leap seconds matter?** They're ignored, so picks after one are a second early for an event that began before it. In a trial that put the depth 6 km out.
-- **The file formats are ours,** since the spec gives none. README.md describes them.
+- **Should an event be kept if it's just above tables that share no depth?** It has no top, so it's kept, with "its depth is outside the tables".
+- **Is it enough that rule 2 holds from the library's second call on?** README.md gives the two instants before that. Nothing in the program can catch a crash while the process starts, or in the call that makes the handle for `reopen`.
 
 ## Rules that must always hold
 1. No event comes out fitting its picks worse than at its start. If it would, it keeps its old location and is listed with the reason. A kept event's line is unchanged.
@@ -19,15 +15,18 @@
 8. No event is relocated on fewer than four different pairs of station and phase.
 
 ## Other rules
+- "A crash" is the library's. If the command itself is killed, it has written nothing, and the next run starts from the beginning.
+- A move can take a pick out of the grid or bring one in. The sum of squares mustn't rise over the picks that both locations have, nor over all that each has. An event whose two locations share too few picks is kept, even if the new one has plenty.
+- The file formats are those in README.md.
 - The library is asked about a query by itself twice before that part of the table is given up on. A crash then rules out every depth between the cell's two distances, and an impossible time rules out just the cell. The event carries on with its other picks.
 - Once a malformed row has crashed the library, it isn't asked about any other. Those that a query needs are reported as crashes too.
 - A time is also impossible if it's missing for a query inside the grid, if its cell or corners aren't the table's, or if it or its slopes aren't what bilinear interpolation gives there.
 - A row is malformed unless it has one finite number for each depth, as C reads them, so 0x833 is 2,099. A negative time makes the cells around it unusable.
 - A table with bad nodes, or the wrong number of rows, is refused at the start, since its rows can't be matched with distances. Files whose names aren't plain ASCII ending in .tt are ignored.
 - A catalog or station line that can't be read, isn't UTF-8, ends in CR alone or repeats an ID or code stops the run before any work, with its line number.
-- Distances are great circles on a sphere of radius 6,371 km. Station elevations aren't used, and all picks have the same weight, so a wrong pick pulls its event with it.
+- Distances are great circles on a sphere of radius 6,371 km. Station elevations aren't used, and all picks have the same weight, so a wrong pick counts in full, and only `ssr_after` shows it. A table's filler, such as 9999, is a time like any other, and leap seconds are ignored.
 - An event needs travel times for 4 picks from 3 stations. A move has to keep that many, and more than half of those that it had. Picks with the same station and phase count as one toward the four, even if their times differ. Everywhere else, each of them counts.
-- An event whose tables share no depth has no top, so it's kept if it's above them. The 5 km above a top allow a micrometer for rounding.
+- The 5 km that an event may be above its top allow a micrometer more, for rounding.
 - Depth stays within the range that's covered by every table that gives the event a travel time. An event that ends on that edge says so in events.csv.
 - The residuals have settled when no move that's tried lowers their sum of squares by 0.01%. An event that reaches the limit on iterations is still moved if it fits no worse, and says so.
 - A pick that the moves of two iterations would take out of the tables no longer steers the search. It still counts in the final comparison and the reports.
