@@ -60,6 +60,10 @@ spec fn covers(grid: Grid, depth: F64) -> Bool {
 }
 
 pub fn Start.hypocenter(self, event: Event) -> Hypocenter {
+  // Only the depth may differ from the catalog's, and only for an event that starts at its top.
+  claim identical(result.place, event.hypocenter.place) and result.origin == event.hypocenter.origin
+  claim identical(result.depth, if self is :at_top(top) { top } else { event.hypocenter.depth })
+
   if self is :at_top(depth) { Hypocenter { ..event.hypocenter, depth } } else { event.hypocenter }
 }
 
