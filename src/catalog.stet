@@ -6,8 +6,9 @@ import time
 import ./earth { Hypocenter }
 import ./fields { BadLine, Problem }
 
-// The time at which a phase was seen to arrive at a station.
-pub data Pick { station: Text, phase: Text, time: Moment }
+// The time at which a phase was seen to arrive at a station. `line` counts from 0, as an event's
+// does.
+pub data Pick { station: Text, phase: Text, time: Moment, line: Size }
 
 // `line` is the position of the event's line in the file, from 0.
 pub data Event { id: Text, line: Size, hypocenter: Hypocenter, picks: List<Pick> }
@@ -72,6 +73,7 @@ fn add_line(edit events: List<Event>, edit ids: Set<Text>, at: Size, line: Str) 
         station,
         phase,
         time: time.parse(arrival) else fail Problem.bad_time,
+        line: at,
       })
     }
     ["event", ..] => fail Problem.not_an_event

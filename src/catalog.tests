@@ -28,7 +28,8 @@ test "reads each event with its picks" {
   }
 
   expect first.picks.size == 2
-  expect first.picks[1] == Pick { station: "CLC", phase: "S", time: moment("2026-03-01T04:05:11Z") }
+  expect first.picks[1]
+    == Pick { station: "CLC", phase: "S", time: moment("2026-03-01T04:05:11Z"), line: 3 }
   expect second.id == "b" and second.hypocenter.depth == -0.5 and second.picks.is_empty()
 }
 

@@ -98,6 +98,7 @@ fn run(options: Options) -> Exit {
     ("catalog.txt", results.revised_lines().join("\n")),
     ("events.csv", to_csv(reports.event_header, results.event_rows())),
     ("stations.csv", to_csv(reports.station_header, results.station_rows())),
+    ("picks.csv", results.picks_csv()),
     ("skipped_picks.csv", to_csv(reports.skipped_pick_header, results.skipped_pick_rows())),
   ]) catch e {
     reason: Text = match e {

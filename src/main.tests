@@ -84,6 +84,35 @@ test "summarizes each station, and lists each pick that was skipped" with scenar
   })
 }
 
+test "lists every pick, and leaves blank what can't be known" with scenarios {
+  with_example(() => {
+    expect run_command("{inputs} --out new").exit_code == 0
+    expect read_file("new/picks.csv") == """
+      event,station,phase,line,distance_km,residual_before,residual_after,status
+      ev1,RIDG,P,3,14.083,-1.8638,-0.0123,used
+      ev1,RIDG,S,4,14.083,-2.5899,0.0113,used
+      ev1,COSO,P,5,42.363,-0.9091,0.0076,used
+      ev1,TRON,P,6,18.017,-0.5093,0.0229,used
+      ev1,TRON,S,7,18.017,-0.3602,-0.0203,used
+      ev1,JAWB,P,8,64.739,-1.7240,-0.0213,used
+      ev1,GARL,P,9,35.877,-1.3431,0.0126,used
+      ev1,AFAR,P,10,253.118,,,skipped
+      ev2,RIDG,P,12,10.210,1.2828,-0.0116,used
+      ev2,RIDG,S,13,10.210,1.8652,0.0027,used
+      ev2,COSO,P,14,55.733,0.4381,0.0085,used
+      ev2,TRON,P,15,32.062,0.1132,0.0002,used
+      ev2,JAWB,P,16,51.118,1.5890,0.0029,used
+      ev2,GARL,P,17,22.209,1.0308,-0.0154,used
+      ev2,GARL,S,18,22.209,1.4490,0.0113,used
+      ev2,TEMP,P,19,,,,skipped
+      ev3,RIDG,P,21,21.810,-0.4435,-0.4435,used
+      ev3,TRON,P,22,22.100,-0.4917,-0.4917,used
+      ev3,COSO,Pn,23,29.490,,,skipped
+
+      """
+  })
+}
+
 test "a second run on the revised catalog changes nothing" with scenarios {
   with_example(() => {
     expect run_command("{inputs} --out first").exit_code == 0
@@ -503,7 +532,7 @@ test "whichever call crashes the library, the run gives the same results" with s
 fn all_output() -> List<Text?> {
   run = run_command("{inputs} --out new")
   expect run.exit_code == 0
-  names = ["catalog.txt", "events.csv", "stations.csv", "skipped_picks.csv"]
+  names = ["catalog.txt", "events.csv", "stations.csv", "picks.csv", "skipped_picks.csv"]
   [some(run.stdout)] + names.map(name => read_file("new/{name}"))
 }
 

@@ -15,6 +15,7 @@ pub const event_header =
   "event,status,iterations,moved_km,picks,ssr_before,ssr_after,outside_queries,reason"
 
 pub const station_header = "station,picks,skipped,mean_before,rms_before,mean_after,rms_after"
+const pick_header = "event,station,phase,line,distance_km,residual_before,residual_after,status"
 pub const skipped_pick_header = "event,station,phase,location,distance_km,depth_km,reason"
 
 pub type Results {
@@ -160,6 +161,40 @@ fn mean_and_rms(residuals: [F64]) -> List<Text> {
   [mean(residuals).to_fixed(4), rms.to_fixed(4)]
 }
 
+// A row for each pick, in the catalog's order. Holding every event's rows at once would nearly
+// double a run's memory.
+pub fn Results.picks_csv(self) -> Text {
+  var text = "{pick_header}\n"
+  for number in 0..@catalog.events.size { text.add(csv_lines(@pick_rows(number))) }
+  text
+}
+
+fn Results.pick_rows(self, number: Size) -> List<Row> {
+  event = @catalog.events[number]
+  List.filled_by(event.picks.size, at => pick_row(event, at, @outcomes[number], @stations))
+}
+
+fn pick_row(event: Event, at: Size, outcome: Outcome, stations: Stations) -> Row {
+  pick = event.picks[at]
+  (before, after) = (outcome.start.residual(at), outcome.revised().residual(at))
+  [
+    event.id,
+    pick.station,
+    pick.phase,
+    "{pick.line + 1}",
+    distance_cell(outcome.revised().hypocenter, pick, stations),
+    before?.to_fixed(4) else "",
+    after?.to_fixed(4) else "",
+    if before is none or after is none { "skipped" } else { "used" },
+  ]
+}
+
+// It's blank if the pick's station isn't in the list.
+fn distance_cell(from: Hypocenter, pick: Pick, stations: Stations) -> Text {
+  station = stations.get(pick.station) else return ""
+  from.place.route_to(station).distance.to_fixed(3)
+}
+
 // A row for each pick that has no travel time at its event's starting location, and another for
 // each that has none where its event was moved to.
 pub fn Results.skipped_pick_rows(self) -> List<Row> {
@@ -256,8 +291,7 @@ fn add_gaps(edit rows: List<Row>, event: Event, location: Str, fit: Fit, station
     }
 
     gap = fit.gap(at) else continue
-    route = stations.get(pick.station).map(station => fit.hypocenter.place.route_to(station))
-    distance = if route is some(known) { known.distance.to_fixed(3) } else { "" }
+    distance = distance_cell(fit.hypocenter, pick, stations)
     depth = fit.hypocenter.depth.to_fixed(3)
     rows.push([event.id, pick.station, pick.phase, location, distance, depth, gap.message])
   }
@@ -268,6 +302,12 @@ pub fn to_csv(header: Str, rows: [Row]) -> Text {
   claim result.bytes
     == header.bytes + ['\n'] + rows.flat_map(row => csv.format_row(row, row.size, ',') + ['\n'])
 
+  "{header}\n{csv_lines(rows)}"
+}
+
+fn csv_lines(rows: [Row]) -> Text {
+  claim result.bytes == rows.flat_map(row => csv.format_row(row, row.size, ',') + ['\n'])
+
   var table = csv.Writer.for_programs(',', line_ending: :lf)
   for at, row in rows {
     invariant table.pending_text()
@@ -276,5 +316,5 @@ pub fn to_csv(header: Str, rows: [Row]) -> Text {
     table.write_row(row)
   }
 
-  "{header}\n{table.take_text()}"
+  table.take_text()
 }

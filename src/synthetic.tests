@@ -39,7 +39,7 @@ pub fn picks_from(truth: Hypocenter, codes: [Text] = ["MID", "N", "E", "S", "W"]
     length = truth.place.route_to(station).distance.hypot(truth.depth)
     for (phase, speed) in [("P", 6.0), ("S", 3.5)] {
       travel = Duration.from_float_seconds(length / speed) else panic("it's a few seconds")
-      picks.push(Pick { station: code, phase, time: truth.origin + travel })
+      picks.push(Pick { station: code, phase, time: truth.origin + travel, line: picks.size + 1 })
     }
   }
 

@@ -34,5 +34,5 @@ def find_library(run, is_ready, killed=()):
 
 
 def expect_same_files(out, other):
-    for name in ["catalog.txt", "events.csv", "stations.csv", "skipped_picks.csv"]:
+    for name in ["catalog.txt", "events.csv", "stations.csv", "picks.csv", "skipped_picks.csv"]:
         assert filecmp.cmp(f"{out}/{name}", f"{other}/{name}", shallow=False), name

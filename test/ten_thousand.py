@@ -38,7 +38,15 @@ def sum_of_squares(residuals):
     return sum(residual**2 for residual in residuals if isinstance(residual, float))
 
 
-skipped, errors = [], []
+def expect_number(cell, value, places):
+    if isinstance(value, str):
+        assert cell == "", cell
+    else:
+        assert abs(float(cell) - value) < 0.51 * 10**-places and len(cell.partition(".")[2]) == places, (cell, value)
+
+
+skipped, errors, line = [], [], 0
+pick_rows = iter(read_csv("out/picks.csv"))
 by_station = {code: [] for code in survey.stations}
 skipped_by_station = {code: 0 for code in survey.stations}
 for row in rows:
@@ -50,8 +58,17 @@ for row in rows:
     assert sum_of_squares(after) <= sum_of_squares(before), event
 
     shared = []
+    line += 1
     for pick, pair in zip(picks, zip(before, after)):
-        if all(isinstance(residual, float) for residual in pair):
+        status = "used" if all(isinstance(residual, float) for residual in pair) else "skipped"
+        listed = next(pick_rows)
+        line += 1
+        columns = ("event", "station", "phase", "line", "status")
+        assert [listed[name] for name in columns] == [event, *pick[:2], str(line), status], listed
+        expect_number(listed["distance_km"], distance_between(now, survey.stations[pick[0]]), 3)
+        expect_number(listed["residual_before"], pair[0], 4)
+        expect_number(listed["residual_after"], pair[1], 4)
+        if status == "used":
             shared.append(pair)
             by_station[pick[0]].append(pair)
         else:
@@ -78,6 +95,7 @@ for row in rows:
         skipped += [(event, *pick[:2], location, why) for pick, why in zip(picks, residuals) if isinstance(why, str)]
     errors.append(distance_between(now, survey.truth[event]))
 
+assert next(pick_rows, None) is None
 columns = ("event", "station", "phase", "location", "reason")
 assert skipped == [tuple(row[name] for name in columns) for row in read_csv("out/skipped_picks.csv")]
 
