@@ -32,13 +32,16 @@ pub type Outcome {
 }
   claim if @verdict is :moved(end) { fits_no_worse(end, @start) }
 
-// The outcome is this event's own, and its verdict gives the true reason.
-pub spec fn Outcome.is_true_to(self, event: Event, stations: Stations, times: TravelTimes) -> Bool {
-  picks = event.picks
-  from = Start.of(event, times.grids)
+// The outcome is that of these picks, and its verdict gives the true reason.
+pub spec fn Outcome.is_true_to(
+  self,
+  from: Start,
+  picks: [Pick],
+  stations: Stations,
+  times: TravelTimes,
+) -> Bool {
   can_move = share_enough_picks(@start, @start, picks)
-  identical(@start.hypocenter, from.hypocenter(event))
-    and @started_at_top == (from is :at_top(_))
+  @started_at_top == (from is :at_top(_))
     and (@verdict is :kept(:outside_tables)) == (from is :outside_tables)
     and @start.is_true_to(picks, stations, times)
     and @end.is_true_to(picks, stations, times)
@@ -76,8 +79,11 @@ pub spec fn are_outcomes_of(
   stations: Stations,
   times: TravelTimes,
 ) -> Bool {
-  outcomes.size == events.size
-    and every at in 0..events.size { outcomes[at].is_true_to(events[at], stations, times) }
+  outcomes.size == events.size and every at, event in events {
+    from = Start.of(event, times.grids)
+    identical(outcomes[at].start.hypocenter, from.hypocenter(event))
+      and outcomes[at].is_true_to(from, event.picks, stations, times)
+  }
 }
 
 pub fn relocate_all(
@@ -93,26 +99,35 @@ pub fn relocate_all(
   for at, event in events {
     invariant times.follows(old times) and are_outcomes_of(outcomes, events[..at], stations, times)
 
-    outcomes.push(relocate(event, stations, edit times, max_iterations))
+    from = Start.of(event, times.grids)
+    start = Fit.at(from.hypocenter(event), event.picks, stations, edit times)
+    outcomes.push(relocate(from, start, event.picks, stations, edit times, max_iterations))
   }
 
   outcomes
 }
 
-fn relocate(
-  event: Event,
+// Moves an event from its start, by these picks alone.
+pub fn relocate(
+  from: Start,
+  take start: Fit,
+  picks: [Pick],
   stations: Stations,
   edit times: TravelTimes,
   max_iterations: IterationLimit,
 ) -> Outcome {
+  proved require start.is_true_to(picks, stations, times)
+
   claim times.follows(old times)
-  claim if succeeds { result.is_true_to(event, stations, times) }
+  claim if succeeds {
+    identical(result.start, old start) and result.is_true_to(from, picks, stations, times)
+  }
 
   // An event with enough picks is searched for once, and the outcome has that search's results.
   claim Search.run.calls.size <= 1
   claim if succeeds and result.verdict is not :kept(:outside_tables | :too_few_picks) {
-    any Search.run(start, _, _, _, limit) returned search {
-      identical(start, result.start)
+    any Search.run(first, _, _, _, limit) returned search {
+      identical(first, result.start)
         and limit == max_iterations
         and identical(search.fit, result.end)
         and search.iterations == result.iterations
@@ -123,11 +138,9 @@ fn relocate(
     }
   }
 
-  from = Start.of(event, times.grids)
-  start = Fit.at(from.hypocenter(event), event.picks, stations, edit times)
-  can_move = from is not :outside_tables and are_comparable(start, start, event.picks)
+  can_move = from is not :outside_tables and are_comparable(start, start, picks)
   search = if can_move {
-    Search.run(start, event.picks, stations, edit times, max_iterations)
+    Search.run(start, picks, stations, edit times, max_iterations)
   } else {
     Search.from(start)
   }
@@ -139,7 +152,7 @@ fn relocate(
   } else if search.iterations == 0 {
     :kept(:no_better_move)
   } else {
-    judge(start, search.fit, event.picks)
+    judge(start, search.fit, picks)
   }
 
   (top, bottom) = depth_limits(search.fit, times.grids)

@@ -7,8 +7,12 @@ const every_station: List<Text> = ["FAR", "MID", "N", "E", "S", "W"]
 
 fn outcome_of(start: Hypocenter, picks: [Pick], max_iterations: IterationLimit = 100) -> Outcome {
   var times = half_space()
+  event = Event { id: "a", line: 0, hypocenter: start, picks }
+  from = Start.of(event, times.grids)
   relocate(
-    Event { id: "a", line: 0, hypocenter: start, picks },
+    from,
+    fit_at(from.hypocenter(event), picks),
+    picks,
     network(),
     edit times,
     max_iterations,
