@@ -1,14 +1,14 @@
 // The catalog, in which each event's line is followed by a line for each of its picks:
 //
 //     event ID TIME LATITUDE LONGITUDE DEPTH
-//     pick STATION PHASE TIME
+//     pick STATION PHASE TIME [keep]
 import time
 import ./earth { Hypocenter }
 import ./fields { BadLine, Problem }
 
 // The time at which a phase was seen to arrive at a station. `line` counts from 0, as an event's
 // does.
-pub data Pick { station: Text, phase: Text, time: Moment, line: Size }
+pub data Pick { station: Text, phase: Text, time: Moment, line: Size, is_vouched_for: Bool = false }
 
 // `line` is the position of the event's line in the file, from 0.
 pub data Event { id: Text, line: Size, hypocenter: Hypocenter, picks: List<Pick> }
@@ -59,7 +59,8 @@ pub fn Catalog.read(text: Str) -> Catalog {
 }
 
 fn add_line(edit events: List<Event>, edit ids: Set<Text>, at: Size, line: Str) {
-  match fields.words(line) {
+  words = fields.words(line)
+  match words {
     [] => {}
     ["event", id, origin, latitude, longitude, depth, ..] => {
       if ids.has(id) { fail Problem.repeated_event }
@@ -74,6 +75,7 @@ fn add_line(edit events: List<Event>, edit ids: Set<Text>, at: Size, line: Str) 
         phase,
         time: time.parse(arrival) else fail Problem.bad_time,
         line: at,
+        is_vouched_for: words is [_, _, _, _, "keep", ..],
       })
     }
     ["event", ..] => fail Problem.not_an_event

@@ -33,6 +33,28 @@ test "reads each event with its picks" {
   expect second.id == "b" and second.hypocenter.depth == -0.5 and second.picks.is_empty()
 }
 
+fn is_vouched_for_by(ending: Str) -> Bool {
+  catalog = Catalog.read(
+    "event a 2026-03-01T04:05:06Z 35 -117 8\npick CLC P 2026-03-01T04:05:09Z{ending}"
+  ) catch _ {
+    panic("it can be read")
+  }
+
+  catalog.events[0].picks[0].is_vouched_for
+}
+
+test is_vouched_for_by {
+  " keep"          => true
+  "\tkeep\r"       => true
+  " keep emergent" => true
+  " keep# checked" => true
+  ""               => false
+  " emergent keep" => false
+  " # keep"        => false
+  " KEEP"          => false
+  " keeps"         => false
+}
+
 test "a revision changes nothing but the locations of the events that moved" {
   text = sample.replace("\n", each("\n", "\r\n"))
   catalog = Catalog.read(text)

@@ -1,0 +1,175 @@
+// Rejects an event's wrong picks one at a time, by relocating it without each of the likeliest.
+import ./catalog { Event, Pick }
+import ./fit { Fit }
+import ./least_squares { mean }
+import ./relocation { Outcome, relocate }
+import ./search { IterationLimit }
+import ./start { Start }
+import ./stations { Stations }
+import ./travel_times { TravelTimes }
+
+// What rejecting has to leave. Four picks would fit almost anything.
+const min_pairs = 5
+const min_stations = 3
+
+// A wrong pick pulls the event toward itself, so the largest residual is often a good pick's.
+const max_suspects = 3
+
+pub type ResidualLimit = F64
+  where it.is_finite() and it > 0.0, "expected a number of seconds above 0"
+
+pub data Limits { max_iterations: IterationLimit, max_residual: ResidualLimit? }
+
+// What became of an event. `outcome` is the relocation that gave its result, and covers only the
+// picks that weren't rejected. `start` and `revised` cover them all.
+pub type Solution {
+  pub readonly outcome: Outcome,
+  pub readonly start: Fit,
+  pub readonly revised: Fit,
+  pub readonly rejected: List<Size>,
+  pub readonly outside_queries: Int,
+  pub readonly has_residuals_over_limit: Bool,
+}
+
+// A relocation on the `remaining` picks. Both lists have positions among the event's picks.
+data Attempt { rejected: List<Size>, remaining: List<Size>, outcome: Outcome }
+
+// A pick's position, and the size of its residual at the result.
+data Suspect { at: Size, seconds: F64 }
+
+pub fn solve(
+  event: Event,
+  stations: Stations,
+  edit times: TravelTimes,
+  limits: Limits,
+) -> Solution {
+  picks = event.picks
+  from = Start.of(event, times.grids)
+  start = Fit.at(from.hypocenter(event), picks, stations, edit times)
+  var best = relocate_without([], from, start, picks, stations, edit times, limits.max_iterations)
+  var outside_queries = best.outcome.outside_queries
+  while limits.is_exceeded_in(best) {
+    suspects = best.worst_that_can_go(start, picks)
+    if not suspects.any(suspect => limits.is_exceeded_by(suspect)) { break }
+
+    // They're tried in the catalog's order, since `min_by` gives a tie to the first.
+    var attempts = List<Attempt>()
+    for suspect in suspects.sorted_by(suspect => suspect.at) {
+      rejected = best.rejected + [suspect.at]
+      attempt =
+        relocate_without(rejected, from, start, picks, stations, edit times, limits.max_iterations)
+      outside_queries += attempt.outcome.outside_queries
+      attempts.push(attempt)
+    }
+
+    best = attempts.min_by(attempt => attempt.rms()) else panic("there was a suspect")
+  }
+
+  revised = best.fit_of_every_pick(start, picks, stations, edit times)
+  if best.outcome.verdict is :moved(_) {
+    outside_queries += best.rejected.count(at => revised.gap(at) is some(:outside_grid))
+  }
+
+  Solution {
+    has_residuals_over_limit: limits.is_exceeded_in(best),
+    outcome: take best.outcome,
+    start,
+    revised,
+    rejected: take best.rejected,
+    outside_queries,
+  }
+}
+
+fn Limits.is_exceeded_by(self, suspect: Suspect) -> Bool {
+  @max_residual is some(limit) and suspect.seconds > limit
+}
+
+fn Limits.is_exceeded_in(self, attempt: Attempt) -> Bool {
+  attempt.suspects().any(suspect => @is_exceeded_by(suspect))
+}
+
+// The relocation isn't given the rejected picks at all, so they can have no say in it.
+fn relocate_without(
+  rejected: List<Size>,
+  from: Start,
+  start: Fit,
+  picks: [Pick],
+  stations: Stations,
+  edit times: TravelTimes,
+  max_iterations: IterationLimit,
+) -> Attempt {
+  remaining = positions_except(rejected, picks.size)
+  outcome = relocate(
+    from,
+    Fit { hypocenter: start.hypocenter, readings: remaining.map(at => start.readings[at]) },
+    remaining.map(at => picks[at]),
+    stations,
+    edit times,
+    max_iterations,
+  )
+  Attempt { rejected, remaining, outcome }
+}
+
+fn positions_except(rejected: [Size], count: Size) -> List<Size> {
+  var remaining = List<Size>()
+  for at in 0..count {
+    if not rejected.has(at) { remaining.push(at) }
+  }
+
+  remaining
+}
+
+// The remaining picks that have a residual at the result, in the catalog's order.
+fn Attempt.suspects(self) -> List<Suspect> {
+  var found = List<Suspect>()
+  for number, at in @remaining {
+    residual = @outcome.revised().residual(number) else continue
+    found.push(Suspect { at, seconds: residual.abs() })
+  }
+
+  found
+}
+
+// The sort is stable, so a tie goes to the pick that's first in the catalog.
+fn Attempt.worst_that_can_go(self, start: Fit, picks: [Pick]) -> List<Suspect> {
+  var worst = List<Suspect>()
+  for suspect in @suspects().sorted_by(suspect => -suspect.seconds) {
+    if picks[suspect.at].is_vouched_for { continue }
+    if leaves_enough(@rejected + [suspect.at], start, picks) { worst.push(suspect) }
+    if worst.size == max_suspects { break }
+  }
+
+  worst
+}
+
+fn leaves_enough(rejected: [Size], start: Fit, picks: [Pick]) -> Bool {
+  timed = start.shared_picks(start)
+  left = timed.filter(at => not rejected.has(at))
+  left.size * 2 > timed.size
+    and Set.of(left.map(at => (picks[at].station.bytes, picks[at].phase.bytes))).size >= min_pairs
+    and Set.of(left.map(at => picks[at].station.bytes)).size >= min_stations
+}
+
+// The squares are added in order of size. Otherwise rounding would break the tie between two copies
+// of one pick.
+fn Attempt.rms(self) -> F64 {
+  mean(@suspects().map(suspect => suspect.seconds * suspect.seconds).sorted_by(square => square))
+    .sqrt()
+}
+
+// The fit at the result, with the rejected picks put back for the reports.
+fn Attempt.fit_of_every_pick(
+  self,
+  start: Fit,
+  picks: [Pick],
+  stations: Stations,
+  edit times: TravelTimes,
+) -> Fit {
+  :moved(end) = @outcome.verdict else return start
+  if @rejected.is_empty() { return end }
+
+  // The others keep the readings that were judged, even if the library has failed there since.
+  var fit = Fit.at(end.hypocenter, picks, stations, edit times)
+  for number, at in @remaining { fit.readings[at] = end.readings[number] }
+  fit
+}
