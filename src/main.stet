@@ -9,7 +9,7 @@ import system
 import tasks
 import ./catalog { Catalog }
 import ./fields { BadLine }
-import ./relocation { relocate_all }
+import ./rejection { Limits, ResidualLimit, solve_all }
 import ./reports { Results, to_csv }
 import ./search { IterationLimit }
 import ./stations
@@ -22,10 +22,15 @@ data Options {
   tables: cli.File,
   out: cli.File,                         // a new or empty folder for the results
   max_iterations: IterationLimit = 100,  // stop moving an event after N iterations
+  max_residual: ResidualLimit?,          // reject wrong picks while a residual is over this limit
 }
 
 Options is cli.Cli {
-  catalog as "CATALOG", stations as "STATIONS", tables as "TABLES", out as "--out FOLDER"
+  catalog as "CATALOG",
+  stations as "STATIONS",
+  tables as "TABLES",
+  out as "--out FOLDER",
+  max_residual as "--max-residual SECONDS"
 }
 
 table Exit       | code: u8 {
@@ -89,11 +94,12 @@ fn run(options: Options) -> Exit {
     fail bad_input("{options.tables.text()}: {e.message}")
   }
 
-  outcomes = relocate_all(catalog.events, network, edit times, options.max_iterations) catch lost {
+  limits = Limits { max_iterations: options.max_iterations, max_residual: options.max_residual }
+  solutions = solve_all(catalog.events, network, edit times, limits) catch lost {
     fail bad_input("{options.tables.text()}: {lost.message}")
   }
 
-  results = Results.of(catalog, network, times, outcomes)
+  results = Results.of(catalog, network, times, solutions)
   save(options.out.path(), [
     ("catalog.txt", results.revised_lines().join("\n")),
     ("events.csv", to_csv(reports.event_header, results.event_rows())),
@@ -111,7 +117,7 @@ fn run(options: Options) -> Exit {
 
   damage = results.damage_report()
   for line in damage { Console.print(line) }
-  Console.print(results.summary())
+  Console.print(results.summary(counts_rejected: limits.max_residual is not none))
   if damage.is_empty() { :done } else { :damaged_tables }
 }
 

@@ -49,10 +49,10 @@ test "relocates the example" with scenarios {
     expected[10] = "event ev2 2026-03-02T17:29:59.998Z 35.54916 -117.59817 13.875 M2.4"
     expect lines_of("new/catalog.txt") == expected
     expect read_file("new/events.csv") == """
-      event,status,iterations,moved_km,picks,ssr_before,ssr_after,outside_queries,reason
-      ev1,relocated,3,6.475,7,16.172633,0.001888,5,
-      ev2,relocated,3,10.179,7,11.016350,0.000586,0,
-      ev3,kept,0,0.000,2,0.438492,0.438492,0,it needs travel times for 4 picks from 3 stations
+      event,status,iterations,moved_km,picks,ssr_before,ssr_after,outside_queries,reason,rejected
+      ev1,relocated,3,6.475,7,16.172633,0.001888,5,,0
+      ev2,relocated,3,10.179,7,11.016350,0.000586,0,,0
+      ev3,kept,0,0.000,2,0.438492,0.438492,0,it needs travel times for 4 picks from 3 stations,0
 
       """
   })
@@ -62,14 +62,14 @@ test "summarizes each station, and lists each pick that was skipped" with scenar
   with_example(() => {
     expect run_command("{inputs} --out new").exit_code == 0
     expect read_file("new/stations.csv") == """
-      station,picks,skipped,mean_before,rms_before,mean_after,rms_after
-      RIDG,5,0,-0.3498,1.7608,-0.0907,0.1986
-      COSO,2,1,-0.2355,0.7136,0.0080,0.0080
-      TRON,4,0,-0.3120,0.4012,-0.1222,0.2463
-      JAWB,2,0,-0.0675,1.6579,-0.0092,0.0152
-      GARL,3,0,0.3789,1.2866,0.0029,0.0132
-      AFAR,0,1,,,,
-      IDLE,0,0,,,,
+      station,picks,skipped,mean_before,rms_before,mean_after,rms_after,rejected
+      RIDG,5,0,-0.3498,1.7608,-0.0907,0.1986,0
+      COSO,2,1,-0.2355,0.7136,0.0080,0.0080,0
+      TRON,4,0,-0.3120,0.4012,-0.1222,0.2463,0
+      JAWB,2,0,-0.0675,1.6579,-0.0092,0.0152,0
+      GARL,3,0,0.3789,1.2866,0.0029,0.0132,0
+      AFAR,0,1,,,,,0
+      IDLE,0,0,,,,,0
 
       """
     expect read_file("new/skipped_picks.csv") == """
@@ -120,7 +120,7 @@ test "a second run on the revised catalog changes nothing" with scenarios {
       == CommandResult { stdout: "3 events: 0 relocated, 3 kept, 3 picks skipped\n" }
     expect read_file("second/catalog.txt") == read_file("first/catalog.txt")
     expect lines_of("second/events.csv")[1]
-      .ends_with(",no move lowers the sum of squared residuals")
+      .ends_with(",no move lowers the sum of squared residuals,0")
   })
 }
 
@@ -129,7 +129,7 @@ test "an event that's stopped early says so" with scenarios {
     expect run_command("{inputs} --out new --max-iterations 1").exit_code == 0
     row = lines_of("new/events.csv")[1]
     expect row.starts_with("ev1,relocated,1,")
-      and row.ends_with(",it reached the limit on iterations")
+      and row.ends_with(",it reached the limit on iterations,0")
   })
 }
 
@@ -156,7 +156,7 @@ test "an event that would fit worse keeps its line, and is listed with the reaso
     expect read_file("new/catalog.txt") == read_file("catalog")
     row = lines_of("new/events.csv")[1]
     expect row.starts_with("a,kept,")
-      and row.ends_with(",the new location would have a larger sum of squared residuals")
+      and row.ends_with(",the new location would have a larger sum of squared residuals,0")
     expect lines_of("new/skipped_picks.csv")[1..].join(" ")
       == "a,FAR,P,start,201.000,12.000,it's outside the table's grid a,FAR,S,start,201.000,12.000,it's outside the table's grid"
   })
@@ -178,7 +178,7 @@ test "an event that ends at the edge of the tables says so" with scenarios {
     )
     expect run_command("{inputs} --out new").exit_code == 0
     expect lines_of("new/catalog.txt")[0].ends_with(" 40")
-    expect lines_of("new/events.csv")[1].ends_with(",its depth is at the edge of the tables")
+    expect lines_of("new/events.csv")[1].ends_with(",its depth is at the edge of the tables,0")
   })
 }
 
@@ -189,7 +189,7 @@ test "an event that stops short of its best location says so" with scenarios {
     expect run_command("{inputs} --out new").exit_code == 0
     row = lines_of("new/events.csv")[1]
     expect row.starts_with("a,relocated,")
-    expect row.ends_with(",it may have stopped short because its moves lose picks")
+    expect row.ends_with(",it may have stopped short because its moves lose picks,0")
   })
 }
 
@@ -381,6 +381,49 @@ test "a repeat of one of four different picks still counts in the reports" with 
     expect run_command("catalog stations testdata/coarse --out new")
       == CommandResult { stdout: "1 event: 1 relocated, 0 kept, 0 picks skipped\n" }
     expect columns_of_first_event("new")[4] == "5"
+  })
+}
+
+// These were timed from 35.70 -117.55 8, on the hour.
+const ten_picks: List<Text> = [
+  "RIDG P 02.743", "RIDG S 04.703", "COSO P 07.239", "COSO S 12.409", "TRON P 03.323",
+  "TRON S 05.696", "JAWB P 10.869", "JAWB S 18.633", "GARL P 06.104", "GARL S 10.463",
+]
+
+// TRON P is three seconds late.
+fn ten_with_one_wrong() -> List<Text> {
+  ten_picks.map(pick => pick.replace("TRON P 03", "TRON P 06"))
+}
+
+const coarse_inputs = "catalog stations testdata/coarse"
+
+test "a wrong pick is rejected, and every report says so" with scenarios {
+  with_example(() => {
+    write_file("catalog", event_at(1, "12", ten_with_one_wrong() + ["AFAR P 42.146"]))
+    expect run_command("{coarse_inputs} --out new --max-residual 0.5")
+      == CommandResult { stdout: "1 event: 1 relocated, 0 kept, 1 pick skipped, 1 rejected\n" }
+    expect lines_of("new/catalog.txt")[1..] == lines_of("catalog")[1..]
+
+    expect lines_of("new/catalog.txt")[0]
+      == "event ev1 2026-01-01T01:00:00.000Z 35.69999 -117.55 8 M2.1"
+    expect lines_of("new/events.csv")[1] == "ev1,relocated,3,6.339,9,25.846037,0.000001,42,,1"
+    expect lines_of("new/stations.csv")[3] == "TRON,1,0,-0.3670,0.3670,0.0002,0.0002,1"
+    rows = lines_of("new/picks.csv")
+    expect rows[5] == "ev1,TRON,P,6,18.016,2.4530,3.0004,rejected"
+    expect rows[6] == "ev1,TRON,S,7,18.016,-0.3670,0.0002,used"
+    expect rows[11] == "ev1,AFAR,P,12,252.874,,,skipped"
+
+    expect run_command("{coarse_inputs} --out plain")
+      == CommandResult { stdout: "1 event: 1 relocated, 0 kept, 1 pick skipped\n" }
+  })
+}
+
+test "the limit on residuals has to be a finite number above 0" with scenarios {
+  with_example(() => {
+    limit = each("0", "-0", "-0.5", "inf", "NaN", "1e999", "1e-999", "0.5s", "")
+    run = run_command("{inputs} --out new --max-residual={limit}")
+    expect run.exit_code == 2 and run.stdout == "" and run.stderr.contains("--max-residual")
+    expect read_file("new/catalog.txt") is none
   })
 }
 

@@ -31,18 +31,98 @@ pub type Solution {
   pub readonly has_residuals_over_limit: Bool,
 }
 
+pub type Status = used | skipped | rejected
+
+pub fn Solution.status(self, at: Size) -> Status {
+  if @rejected.has(at) { return :rejected }
+  if @start.gap(at) is none and @revised.gap(at) is none { :used } else { :skipped }
+}
+
+pub fn Solution.count(self, status: Status) -> Int {
+  var count = 0
+  for at in 0..@start.readings.size {
+    if @status(at) == status { count += 1 }
+  }
+
+  count
+}
+
+// The solution is this event's own, and its outcome is that of the picks that weren't rejected.
+pub spec fn Solution.is_true_to(
+  self,
+  event: Event,
+  stations: Stations,
+  times: TravelTimes,
+) -> Bool {
+  picks = event.picks
+  from = Start.of(event, times.grids)
+  remaining = unrejected(@rejected, picks.size)
+  identical(@start.hypocenter, from.hypocenter(event))
+    and @start.is_true_to(picks, stations, times)
+    and @revised.is_true_to(picks, stations, times)
+    and @outcome.is_true_to(from, remaining.map(at => picks[at]), stations, times)
+    and is_part_of(@outcome.start, @start, remaining)
+    and if @outcome.verdict is :moved(end) {
+      is_part_of(end, @revised, remaining)
+    } else {
+      identical(@revised, @start)
+    }
+}
+
+spec fn unrejected(rejected: [Size], count: Int) -> [Int] {
+  range_list(0, count).filter(at => not rejected.has(at))
+}
+
+// It's the same fit, with only the readings at these positions.
+spec fn is_part_of(part: Fit, whole: Fit, positions: [Int]) -> Bool {
+  identical(part.hypocenter, whole.hypocenter)
+    and part.readings.size == positions.size
+    and every number, at in positions {
+      0 <= at < whole.readings.size and identical(part.readings[number], whole.readings[at])
+    }
+}
+
+// There's a solution for each event, in order.
+pub spec fn are_solutions_of(
+  solutions: [Solution],
+  events: [Event],
+  stations: Stations,
+  times: TravelTimes,
+) -> Bool {
+  solutions.size == events.size
+    and every at in 0..events.size { solutions[at].is_true_to(events[at], stations, times) }
+}
+
+pub fn solve_all(
+  events: [Event],
+  stations: Stations,
+  edit times: TravelTimes,
+  limits: Limits,
+) -> List<Solution> {
+  claim times.follows(old times)
+  claim if succeeds { are_solutions_of(result, events, stations, times) }
+
+  var solutions = List<Solution>()
+  for at, event in events {
+    invariant times.follows(old times)
+      and are_solutions_of(solutions, events[..at], stations, times)
+
+    solutions.push(solve(event, stations, edit times, limits))
+  }
+
+  solutions
+}
+
 // A relocation on the `remaining` picks. Both lists have positions among the event's picks.
 data Attempt { rejected: List<Size>, remaining: List<Size>, outcome: Outcome }
 
 // A pick's position, and the size of its residual at the result.
 data Suspect { at: Size, seconds: F64 }
 
-pub fn solve(
-  event: Event,
-  stations: Stations,
-  edit times: TravelTimes,
-  limits: Limits,
-) -> Solution {
+fn solve(event: Event, stations: Stations, edit times: TravelTimes, limits: Limits) -> Solution {
+  claim times.follows(old times)
+  claim if succeeds { result.is_true_to(event, stations, times) }
+
   picks = event.picks
   from = Start.of(event, times.grids)
   start = Fit.at(from.hypocenter(event), picks, stations, edit times)
@@ -55,7 +135,7 @@ pub fn solve(
     // They're tried in the catalog's order, since `min_by` gives a tie to the first.
     var attempts = List<Attempt>()
     for suspect in suspects.sorted_by(suspect => suspect.at) {
-      rejected = best.rejected + [suspect.at]
+      rejected = (copy best.rejected) + [suspect.at]
       attempt =
         relocate_without(rejected, from, start, picks, stations, edit times, limits.max_iterations)
       outside_queries += attempt.outcome.outside_queries
@@ -135,7 +215,7 @@ fn Attempt.worst_that_can_go(self, start: Fit, picks: [Pick]) -> List<Suspect> {
   var worst = List<Suspect>()
   for suspect in @suspects().sorted_by(suspect => -suspect.seconds) {
     if picks[suspect.at].is_vouched_for { continue }
-    if leaves_enough(@rejected + [suspect.at], start, picks) { worst.push(suspect) }
+    if leaves_enough((copy @rejected) + [suspect.at], start, picks) { worst.push(suspect) }
     if worst.size == max_suspects { break }
   }
 

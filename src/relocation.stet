@@ -1,5 +1,5 @@
 // Relocates an event, and decides whether its new location may replace the old one.
-import ./catalog { Event, Pick }
+import ./catalog { Pick }
 import ./earth { Hypocenter }
 import ./fit { Fit, sum_of_squares }
 import ./search { IterationLimit, Search, are_comparable, depth_limits, share_enough_picks }
@@ -70,41 +70,6 @@ spec fn fits_no_worse(end: Fit, start: Fit) -> Bool {
   end.readings.size == count
     and sum_of_squares(end, start, count) <= sum_of_squares(start, end, count)
     and sum_of_squares(end, end, count) <= sum_of_squares(start, start, count)
-}
-
-// There's an outcome for each event, in order.
-pub spec fn are_outcomes_of(
-  outcomes: [Outcome],
-  events: [Event],
-  stations: Stations,
-  times: TravelTimes,
-) -> Bool {
-  outcomes.size == events.size and every at, event in events {
-    from = Start.of(event, times.grids)
-    identical(outcomes[at].start.hypocenter, from.hypocenter(event))
-      and outcomes[at].is_true_to(from, event.picks, stations, times)
-  }
-}
-
-pub fn relocate_all(
-  events: [Event],
-  stations: Stations,
-  edit times: TravelTimes,
-  max_iterations: IterationLimit,
-) -> List<Outcome> {
-  claim times.follows(old times)
-  claim if succeeds { are_outcomes_of(result, events, stations, times) }
-
-  var outcomes = List<Outcome>()
-  for at, event in events {
-    invariant times.follows(old times) and are_outcomes_of(outcomes, events[..at], stations, times)
-
-    from = Start.of(event, times.grids)
-    start = Fit.at(from.hypocenter(event), event.picks, stations, edit times)
-    outcomes.push(relocate(from, start, event.picks, stations, edit times, max_iterations))
-  }
-
-  outcomes
 }
 
 // Moves an event from its start, by these picks alone.

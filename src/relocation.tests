@@ -1,4 +1,5 @@
 import sim
+import ./catalog { Event }
 import ./fake_library { CallLog, Calls, CrashingLibrary }
 import ./synthetic { half_space, hypocenter, network, picks_from }
 import ./tables { Tables }

@@ -4,7 +4,7 @@ import ./catalog { Catalog, Event, Pick, hypocenter_on }
 import ./earth { Hypocenter }
 import ./fit { Fit, Gap, is_outside_grid }
 import ./least_squares { mean }
-import ./relocation { Outcome, are_outcomes_of }
+import ./rejection { Solution, are_solutions_of }
 import ./start { Start }
 import ./stations { Stations }
 import ./travel_times { TravelTimes }
@@ -12,9 +12,11 @@ import ./travel_times { TravelTimes }
 pub type Row = List<Text>
 
 pub const event_header =
-  "event,status,iterations,moved_km,picks,ssr_before,ssr_after,outside_queries,reason"
+  "event,status,iterations,moved_km,picks,ssr_before,ssr_after,outside_queries,reason,rejected"
 
-pub const station_header = "station,picks,skipped,mean_before,rms_before,mean_after,rms_after"
+pub const station_header =
+  "station,picks,skipped,mean_before,rms_before,mean_after,rms_after,rejected"
+
 const pick_header = "event,station,phase,line,distance_km,residual_before,residual_after,status"
 pub const skipped_pick_header = "event,station,phase,location,distance_km,depth_km,reason"
 
@@ -22,19 +24,19 @@ pub type Results {
   catalog: Catalog,
   stations: Stations,
   times: TravelTimes,
-  outcomes: List<Outcome>,
+  solutions: List<Solution>,
 }
-  claim are_outcomes_of(@outcomes, @catalog.events, @stations, @times)
+  claim are_solutions_of(@solutions, @catalog.events, @stations, @times)
 
 pub fn Results.of(
   take catalog: Catalog,
   take stations: Stations,
   take times: TravelTimes,
-  take outcomes: List<Outcome>,
+  take solutions: List<Solution>,
 ) -> Results {
-  proved require are_outcomes_of(outcomes, catalog.events, stations, times)
+  proved require are_solutions_of(solutions, catalog.events, stations, times)
 
-  Results { catalog, stations, times, outcomes }
+  Results { catalog, stations, times, solutions }
 }
 
 // Each event's line gives the location that its own outcome was judged at.
@@ -42,7 +44,7 @@ pub fn Results.revised_lines(self) -> List<Text> {
   claim result.size == @catalog.lines.size
   claim every at, event in @catalog.events {
     written = hypocenter_on(result[event.line], event.id)
-    match @outcomes[at].verdict {
+    match @solutions[at].outcome.verdict {
       :moved(fit) => written == fit.hypocenter
       :kept(_) => identical(written, some(event.hypocenter))
     }
@@ -52,45 +54,46 @@ pub fn Results.revised_lines(self) -> List<Text> {
     result[at] == line or any event in @catalog.events { event.line == at }
   }
 
-  @catalog.revised_lines(@outcomes.map(outcome => outcome.new_hypocenter()))
+  @catalog.revised_lines(@solutions.map(solution => solution.outcome.new_hypocenter()))
 }
 
 // It's never empty if the library's failure cost a pick its time at a location that's reported.
 pub fn Results.damage_report(self) -> List<Text> {
   claim result.is_empty() == not @times.is_damaged()
   claim if result.is_empty() {
-    every outcome in @outcomes {
-      not outcome.start.has_library_fault() and not outcome.revised().has_library_fault()
+    every solution in @solutions {
+      not solution.start.has_library_fault() and not solution.revised.has_library_fault()
     }
   }
 
   @times.damage_report()
 }
 
-pub fn Results.summary(self) -> Text {
-  moved = @outcomes.count(outcome => outcome.verdict is :moved(_))
-  skipped = @outcomes.sum(outcome => {
-    outcome.start.readings.size - outcome.start.shared_picks(outcome.revised()).size
-  })
+pub fn Results.summary(self, counts_rejected: Bool) -> Text {
+  moved = @solutions.count(solution => solution.outcome.verdict is :moved(_))
+  skipped = @solutions.sum(solution => solution.count(:skipped))
+  rejected = @solutions.sum(solution => solution.count(:rejected))
+  ending = if counts_rejected { ", {rejected.with_commas()} rejected" } else { "" }
 
-  "{@outcomes.size.with_noun("event", "events")}: {moved.with_commas()} relocated, "
-    + "{(@outcomes.size - moved).with_commas()} kept, "
-    + "{skipped.with_noun("pick", "picks")} skipped"
+  "{@solutions.size.with_noun("event", "events")}: {moved.with_commas()} relocated, "
+    + "{(@solutions.size - moved).with_commas()} kept, "
+    + "{skipped.with_noun("pick", "picks")} skipped{ending}"
 }
 
 // A row for each event, with what became of it and why.
 pub fn Results.event_rows(self) -> List<Row> {
   claim result.size == @catalog.events.size
-  claim every at, event in @catalog.events { is_row_of(result[at], event, @outcomes[at]) }
+  claim every at, event in @catalog.events { is_row_of(result[at], event, @solutions[at]) }
 
-  List.filled_by(@outcomes.size, at => event_row(@catalog.events[at], @outcomes[at]))
+  List.filled_by(@solutions.size, at => event_row(@catalog.events[at], @solutions[at]))
 }
 
-spec fn is_row_of(row: Row, event: Event, outcome: Outcome) -> Bool {
-  [id, status, iterations, _, _, _, _, outside_queries, reason] = row else return false
+spec fn is_row_of(row: Row, event: Event, solution: Solution) -> Bool {
+  [id, status, iterations, _, _, _, _, outside_queries, reason, _] = row else return false
+  outcome = solution.outcome
   id == event.id
     and iterations.bytes == signed_decimal(outcome.iterations)
-    and outside_queries.bytes == signed_decimal(outcome.outside_queries)
+    and outside_queries.bytes == signed_decimal(solution.outside_queries)
     and not (outcome.is_held_back and reason.is_empty())
     and match outcome.verdict {
       :moved(_) => status == "relocated"
@@ -98,9 +101,11 @@ spec fn is_row_of(row: Row, event: Event, outcome: Outcome) -> Bool {
     }
 }
 
-fn event_row(event: Event, outcome: Outcome) -> Row {
-  claim is_row_of(result, event, outcome)
+fn event_row(event: Event, solution: Solution) -> Row {
+  claim is_row_of(result, event, solution)
 
+  // The outcome has no rejected picks, so those that its two fits share are the used ones.
+  outcome = solution.outcome
   (before, after) = (outcome.start, outcome.revised())
   (from, to) = (event.hypocenter, outcome.new_hypocenter() else event.hypocenter)
   [
@@ -108,15 +113,17 @@ fn event_row(event: Event, outcome: Outcome) -> Row {
     if outcome.verdict is :moved(_) { "relocated" } else { "kept" },
     "{outcome.iterations}",
     from.place.route_to(to.place).distance.hypot(to.depth - from.depth).to_fixed(3),
-    "{before.shared_picks(after).size}",
+    "{solution.count(:used)}",
     before.misfit_beside(after).to_fixed(6),
     after.misfit_beside(before).to_fixed(6),
-    "{outcome.outside_queries}",
-    remarks(outcome).join("; "),
+    "{solution.outside_queries}",
+    remarks(solution).join("; "),
+    "{solution.count(:rejected)}",
   ]
 }
 
-fn remarks(outcome: Outcome) -> List<Str> {
+fn remarks(solution: Solution) -> List<Str> {
+  outcome = solution.outcome
   var found = List<Str>()
   if outcome.verdict is :kept(reason) { found.push(reason.message) }
   if outcome.ran_out_of_iterations { found.push("it reached the limit on iterations") }
@@ -125,33 +132,43 @@ fn remarks(outcome: Outcome) -> List<Str> {
   }
 
   if outcome.is_at_depth_limit { found.push("its depth is at the edge of the tables") }
+  if solution.has_residuals_over_limit { found.push("it has residuals over the limit") }
   if outcome.started_at_top { found.push("it started at the top of the tables") }
   found
 }
 
-// One station's residuals, for the picks that have a travel time both before and after.
-data Residuals { before: List<F64> = [], after: List<F64> = [], skipped: Int = 0 }
+// One station's residuals, for the picks that are used.
+data Residuals {
+  before: List<F64> = [],
+  after: List<F64> = [],
+  skipped: Int = 0,
+  rejected: Int = 0,
+}
 
 // A row for each station in the list, even one with no picks.
 pub fn Results.station_rows(self) -> List<Row> {
   var by_station = Map.of(@stations.keys(), code => (code, Residuals {}))
   for number, event in @catalog.events {
-    outcome = @outcomes[number]
+    solution = @solutions[number]
     for at, pick in event.picks {
       edit residuals = by_station.get(pick.station) else continue  // It's among the skipped picks.
-      if outcome.start.residual(at) is some(before)
-          and outcome.revised().residual(at) is some(after) {
-        residuals.before.push(before)
-        residuals.after.push(after)
-      } else {
-        residuals.skipped += 1
+      match solution.status(at) {
+        :used => {
+          residuals.before.push(solution.start.residual(at) else panic("a used pick has a time"))
+          residuals.after.push(solution.revised.residual(at) else panic("a used pick has a time"))
+        }
+        :skipped => residuals.skipped += 1
+        :rejected => residuals.rejected += 1
       }
     }
   }
 
   by_station.map((code, residuals) => {
     counts: Row = [code, "{residuals.before.size}", "{residuals.skipped}"]
-    counts + mean_and_rms(residuals.before) + mean_and_rms(residuals.after)
+    counts
+      + mean_and_rms(residuals.before)
+      + mean_and_rms(residuals.after)
+      + ["{residuals.rejected}"]
   })
 }
 
@@ -171,21 +188,20 @@ pub fn Results.picks_csv(self) -> Text {
 
 fn Results.pick_rows(self, number: Size) -> List<Row> {
   event = @catalog.events[number]
-  List.filled_by(event.picks.size, at => pick_row(event, at, @outcomes[number], @stations))
+  List.filled_by(event.picks.size, at => pick_row(event, at, @solutions[number], @stations))
 }
 
-fn pick_row(event: Event, at: Size, outcome: Outcome, stations: Stations) -> Row {
+fn pick_row(event: Event, at: Size, solution: Solution, stations: Stations) -> Row {
   pick = event.picks[at]
-  (before, after) = (outcome.start.residual(at), outcome.revised().residual(at))
   [
     event.id,
     pick.station,
     pick.phase,
     "{pick.line + 1}",
-    distance_cell(outcome.revised().hypocenter, pick, stations),
-    before?.to_fixed(4) else "",
-    after?.to_fixed(4) else "",
-    if before is none or after is none { "skipped" } else { "used" },
+    distance_cell(solution.revised.hypocenter, pick, stations),
+    solution.start.residual(at)?.to_fixed(4) else "",
+    solution.revised.residual(at)?.to_fixed(4) else "",
+    solution.status(at).name,
   ]
 }
 
@@ -196,32 +212,34 @@ fn distance_cell(from: Hypocenter, pick: Pick, stations: Stations) -> Text {
 }
 
 // A row for each pick that has no travel time at its event's starting location, and another for
-// each that has none where its event was moved to.
+// each that has none where its event was moved to. That goes for rejected picks too.
 pub fn Results.skipped_pick_rows(self) -> List<Row> {
-  claim every at, event in @catalog.events { lists_gaps_of(result, event, @outcomes[at]) }
-  claim result.size == @outcomes.sum(outcome => count_gaps_of(outcome))
+  claim every at, event in @catalog.events { lists_gaps_of(result, event, @solutions[at]) }
+  claim result.size == @solutions.sum(solution => count_gaps_of(solution))
 
   // By the tables' own nodes, no pick is outside a grid without a row that says so.
   claim every at, event in @catalog.events {
     @lists_outside(result, event, "start", Start.of(event, @times.grids).hypocenter(event))
-      and if @outcomes[at].verdict is :moved(fit) {
+      and if @solutions[at].outcome.verdict is :moved(fit) {
         @lists_outside(result, event, "revised", fit.hypocenter)
       } else {
         true
       }
   } by {
     // Each fit is true to the tables, so such a pick is one of its gaps.
-    outside_is_a_gap(self, result, event, "start", @outcomes[at].start)
-    if @outcomes[at].verdict is :moved(fit) {
-      outside_is_a_gap(self, result, event, "revised", fit)
+    outside_is_a_gap(self, result, event, "start", @solutions[at].start)
+    if @solutions[at].outcome.verdict is :moved(_) {
+      outside_is_a_gap(self, result, event, "revised", @solutions[at].revised)
     }
   }
 
   var rows = List<Row>()
   for at, event in @catalog.events {
-    outcome = @outcomes[at]
-    add_gaps(edit rows, event, "start", outcome.start, @stations)
-    if outcome.verdict is :moved(fit) { add_gaps(edit rows, event, "revised", fit, @stations) }
+    solution = @solutions[at]
+    add_gaps(edit rows, event, "start", solution.start, @stations)
+    if solution.outcome.verdict is :moved(_) {
+      add_gaps(edit rows, event, "revised", solution.revised, @stations)
+    }
   }
 
   rows
@@ -247,9 +265,13 @@ proof fn outside_is_a_gap(results: Results, rows: [Row], event: Event, location:
   claim results.lists_outside(rows, event, location, fit.hypocenter)
 }
 
-spec fn lists_gaps_of(rows: [Row], event: Event, outcome: Outcome) -> Bool {
-  lists_gaps(rows, event, "start", outcome.start)
-    and if outcome.verdict is :moved(fit) { lists_gaps(rows, event, "revised", fit) } else { true }
+spec fn lists_gaps_of(rows: [Row], event: Event, solution: Solution) -> Bool {
+  lists_gaps(rows, event, "start", solution.start)
+    and if solution.outcome.verdict is :moved(_) {
+      lists_gaps(rows, event, "revised", solution.revised)
+    } else {
+      true
+    }
 }
 
 spec fn lists_gaps(rows: [Row], event: Event, location: Str, fit: Fit) -> Bool {
@@ -271,8 +293,9 @@ spec fn lists(rows: [Row], event: Event, pick: Pick, location: Str, gap: Gap) ->
   }
 }
 
-spec fn count_gaps_of(outcome: Outcome) -> Int {
-  count_gaps(outcome.start) + if outcome.verdict is :moved(fit) { count_gaps(fit) } else { 0 }
+spec fn count_gaps_of(solution: Solution) -> Int {
+  count_gaps(solution.start)
+    + if solution.outcome.verdict is :moved(_) { count_gaps(solution.revised) } else { 0 }
 }
 
 spec fn count_gaps(fit: Fit) -> Int { fit.readings.count(reading => reading.prediction is :gap(_)) }
