@@ -418,6 +418,175 @@ test "a wrong pick is rejected, and every report says so" with scenarios {
   })
 }
 
+// Each rejected pick's event, station, phase and line.
+fn rejected_in(out: Str) -> List<Text> {
+  lines_of("{out}/picks.csv")
+    .filter(row => row.ends_with(",rejected"))
+    .map(row => row.split(',').list()[..4].join(" "))
+}
+
+fn expect_summary(max_residual: Str, summary: Str) {
+  expect run_command("{coarse_inputs} --out new --max-residual {max_residual}")
+    == CommandResult { stdout: "{summary}\n" }
+}
+
+test "picks that are a minute and two seconds wrong are both rejected" with scenarios {
+  with_example(() => {
+    write_file(
+      "catalog",
+      event_at(1, "12", ten_picks).replace("00:07.239", "01:07.239").replace("18.633", "16.633"),
+    )
+    expect_summary("0.5", "1 event: 1 relocated, 0 kept, 0 picks skipped, 2 rejected")
+    expect rejected_in("new") == ["ev1 COSO P 4", "ev1 JAWB S 9"]
+  })
+}
+
+test "the wrong pick is rejected though a good one has the largest residual" with scenarios {
+  with_example(() => {
+    picks = ten_picks.filter(pick => not pick.starts_with("COSO"))
+    write_file("catalog", event_at(1, "12", picks).replace("05.696", "08.696"))
+    expect_summary("0.3", "1 event: 1 relocated, 0 kept, 0 picks skipped, 1 rejected")
+    expect rejected_in("new") == ["ev1 TRON S 5"]
+  })
+}
+
+test "a pick only goes if five different pairs are left" with scenarios {
+  with_example(() => {
+    five = ten_picks.filter(pick => pick.contains(" P "))
+    wrong = five.map(pick => pick.replace("10.869", "13.869"))
+    write_file(
+      "catalog",
+      event_at(1, "12", wrong)
+        + event_at(2, "12", wrong[..1] + ["RIDG S 04.703"] + wrong[1..])
+        + event_at(3, "12", five + ["RIDG P 05.743"]),
+    )
+    expect_summary("0.3", "3 events: 3 relocated, 0 kept, 0 picks skipped, 2 rejected")
+    expect rejected_in("new") == ["ev2 JAWB P 12", "ev3 RIDG P 20"]
+    expect verdicts_in("new") == [
+      "relocated: its depth is at the edge of the tables; it has residuals over the limit",
+      "relocated: ",
+      "relocated: ",
+    ]
+  })
+}
+
+test "a pick that's marked keep stays, and its event has a warning" with scenarios {
+  with_example(() => {
+    write_file(
+      "catalog",
+      event_at(1, "12", ten_with_one_wrong()).replace("06.323Z", "06.323Z keep")
+        + event_at(2, "12", ten_with_one_wrong()),
+    )
+    expect_summary("1.5", "2 events: 2 relocated, 0 kept, 0 picks skipped, 1 rejected")
+    expect rejected_in("new") == ["ev2 TRON P 17"]
+    expect verdicts_in("new") == ["relocated: it has residuals over the limit", "relocated: "]
+  })
+}
+
+test "an event may leave the location that a wrong pick had pulled it to" with scenarios {
+  with_example(() => {
+    write_file(
+      "catalog",
+      event_at(1, "12", ten_with_one_wrong())
+        .replace("00.800Z 35.73 -117.51 12", "00.487Z 35.69222 -117.57618 7.023"),
+    )
+    expect_summary("0.5", "1 event: 1 relocated, 0 kept, 0 picks skipped, 1 rejected")
+    expect lines_of("new/catalog.txt")[0]
+      == "event ev1 2026-01-01T01:00:00.000Z 35.69999 -117.55 8 M2.1"
+  })
+}
+
+test "an event that's right without its wrong pick is kept" with scenarios {
+  with_example(() => {
+    write_file(
+      "catalog",
+      event_at(1, "12", ten_with_one_wrong())
+        .replace("00.800Z 35.73 -117.51 12", "00.000Z 35.69999 -117.55 8"),
+    )
+    expect_summary("0.5", "1 event: 0 relocated, 1 kept, 0 picks skipped, 1 rejected")
+    expect verdicts_in("new") == ["kept: no move lowers the sum of squared residuals"]
+    expect read_file("new/catalog.txt") == read_file("catalog")
+    expect lines_of("new/picks.csv")[5] == "ev1,TRON,P,6,18.016,3.0004,3.0004,rejected"
+  })
+}
+
+test "the warning about residuals comes just before the note about the top" with scenarios {
+  with_example(() => {
+    write_file("catalog", event_at(1, "-1", three_picks))
+    expect_summary("0.5", "1 event: 0 relocated, 1 kept, 0 picks skipped, 0 rejected")
+    expect verdicts_in("new") == [
+      "kept: it needs travel times for 4 picks from 3 stations; it has residuals over the limit; it started at the top of the tables",
+    ]
+  })
+}
+
+test "the limit on iterations is for each relocation" with scenarios {
+  with_example(() => {
+    write_file("catalog", event_at(1, "12", ten_with_one_wrong()))
+    expect run_command("{coarse_inputs} --out new --max-residual 0.5 --max-iterations 2").exit_code
+      == 0
+    expect rejected_in("new") == ["ev1 TRON P 6"] and columns_of_first_event("new")[2] == "2"
+    expect verdicts_in("new") == ["relocated: it reached the limit on iterations"]
+  })
+}
+
+fn outside_queries_in(out: Str) -> Int {
+  columns_of_first_event(out)[7].to_int() else panic("it's a count")
+}
+
+test "a rejected pick's table still sets the start, but no longer limits the depth" with scenarios {
+  // P begins at a depth of 0, and S at 2 km.
+  picks = picks_from(hypocenter(3.0, 2.0, 0.5), ["MID", "N", "E", "S", "W"])
+    .filter(pick => pick.phase == "P")
+  wrong = Pick { ..picks[1], phase: "S", time: picks[1].time + 20s }
+  with_event(hypocenter(2.0, 1.0, -1.0), picks + [wrong], () => {
+    write_file(
+      "catalog",
+      lines_of("catalog")
+        .map(line => if line.contains(" P ") { "{line} keep" } else { line })
+        .join("\n"),
+    )
+    expect run_command("catalog stations testdata/staggered --out new --max-residual 0.5")
+      == CommandResult { stdout: "1 event: 1 relocated, 0 kept, 0 picks skipped, 1 rejected\n" }
+    expect rejected_in("new") == ["a N S 7"]
+
+    write_file("listed", lines_of("catalog")[..6].join("\n").replace(" -1.0\n", " 2\n"))
+    expect run_command("listed stations testdata/staggered --out twin").exit_code == 0
+    expect lines_of("new/catalog.txt")[0] == lines_of("twin/catalog.txt")[0]
+    expect columns_of_first_event("new")[4..7] == columns_of_first_event("twin")[4..7]
+
+    // The event ends above the rejected pick's table.
+    expect lines_of("new/picks.csv")[6].ends_with(",,rejected")
+    [_, skipped] = lines_of("new/skipped_picks.csv") else panic("one pick has no time")
+    expect skipped.starts_with("a,N,S,revised,")
+      and skipped.ends_with(",it's outside the table's grid")
+
+    // That query is counted, with those of the two relocations.
+    expect run_command("catalog stations testdata/staggered --out plain").exit_code == 0
+    expect outside_queries_in("new") == outside_queries_in("plain") + outside_queries_in("twin") + 1
+  })
+}
+
+test "a failure of the library that only costs a rejected pick is reported" with scenarios {
+  // E is 66 km from the true location. Its pick pulls the event the other way.
+  sim.allow_panics(3)
+  var picks = picks_from(hypocenter(0.0, 0.0, 12.0))
+  picks[4].time += 20s
+  with CallLog = Calls {}, Tables = CrashingLibrary { malformed_rows: [60.0] } {
+    with_event(hypocenter(-8.0, 0.0, 12.0), picks, () => {
+      run = run_command("{inputs} --out new --max-residual 0.5")
+      expect run.exit_code == 1 and run.stdout == """
+        the library crashes on P from 60 to 70 km
+        1 event: 1 relocated, 0 kept, 0 picks skipped, 1 rejected
+
+        """
+      [_, skipped] = lines_of("new/skipped_picks.csv") else panic("one pick has no time")
+      expect skipped.starts_with("a,E,P,revised,")
+        and skipped.ends_with(",the library crashes on this part of the table")
+    })
+  }
+}
+
 test "the limit on residuals has to be a finite number above 0" with scenarios {
   with_example(() => {
     limit = each("0", "-0", "-0.5", "inf", "NaN", "1e999", "1e-999", "0.5s", "")
@@ -559,21 +728,26 @@ test "whatever is added to a line, a refusal names that line" (
 
 test "whichever call crashes the library, the run gives the same results" with scenarios {
   sim.allow_panics(1)
+  is_rejecting = each(false, true)
   var calls = 0, expected = List<Text?>()
   with CallLog = Calls {}, Tables = CrashingLibrary {} {
-    with_example(() => expected = all_output())
+    with_example(() => expected = all_output(is_rejecting))
     calls = CallLog.count
   }
 
   with CallLog = Calls {}, Tables = CrashingLibrary { crashing_calls: [each(0..calls)] } {
-    with_example(() => { expect all_output() == expected })
+    with_example(() => { expect all_output(is_rejecting) == expected })
     expect CallLog.count > calls
   }
 }
 
 // Runs the command, and returns what it printed and saved.
-fn all_output() -> List<Text?> {
-  run = run_command("{inputs} --out new")
+fn all_output(is_rejecting: Bool) -> List<Text?> {
+  if is_rejecting {
+    write_file("catalog", event_at(1, "12", ten_with_one_wrong()))
+  }
+
+  run = run_command("{inputs} --out new{if is_rejecting { " --max-residual 0.5" } else { "" }}")
   expect run.exit_code == 0
   names = ["catalog.txt", "events.csv", "stations.csv", "picks.csv", "skipped_picks.csv"]
   [some(run.stdout)] + names.map(name => read_file("new/{name}"))
