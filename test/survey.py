@@ -115,8 +115,8 @@ class Survey:
         return (arrival - hypocenter[3]).total_seconds() - travel
 
 
-def start(out):
+def start(out, *options):
     """Starts the program on the survey. Its standard error goes to OUT.log."""
-    command = [os.environ["PROGRAM"], "catalog.txt", "stations.txt", "tables", "--out", out]
+    command = [os.environ["PROGRAM"], "catalog.txt", "stations.txt", "tables", "--out", out, *options]
     with open(f"{out}.log", "w") as log:
         return subprocess.Popen(command, stdout=subprocess.PIPE, stderr=log, text=True)
