@@ -34,6 +34,18 @@ pub spec fn Fit.is_true_to(self, picks: [Pick], stations: Stations, times: Trave
   }
 }
 
+// Finding more damage doesn't make an earlier fit untrue.
+pub proof fn fit_stays_true(
+  fit: Fit,
+  picks: [Pick],
+  stations: Stations,
+  earlier: TravelTimes,
+  times: TravelTimes,
+) {
+  require fit.is_true_to(picks, stations, earlier), times.follows(earlier)
+  claim fit.is_true_to(picks, stations, times)
+}
+
 spec fn is_reading_of(
   reading: Reading,
   pick: Pick,

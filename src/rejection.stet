@@ -1,8 +1,8 @@
 // Rejects an event's wrong picks one at a time, by relocating it without each of the likeliest.
 import ./catalog { Event, Pick }
-import ./fit { Fit }
+import ./fit { Fit, fit_stays_true }
 import ./least_squares { mean }
-import ./relocation { Outcome, relocate }
+import ./relocation { Outcome, outcome_stays_true, relocate }
 import ./search { IterationLimit }
 import ./start { Start }
 import ./stations { Stations }
@@ -60,7 +60,7 @@ pub spec fn Solution.is_true_to(
   identical(@start.hypocenter, from.hypocenter(event))
     and @start.is_true_to(picks, stations, times)
     and @revised.is_true_to(picks, stations, times)
-    and @outcome.is_true_to(from, remaining.map(at => picks[at]), stations, times)
+    and @outcome.is_true_to(from, picks_at(remaining, picks), stations, times)
     and is_part_of(@outcome.start, @start, remaining)
     and if @outcome.verdict is :moved(end) {
       is_part_of(end, @revised, remaining)
@@ -69,8 +69,45 @@ pub spec fn Solution.is_true_to(
     }
 }
 
-spec fn unrejected(rejected: [Size], count: Int) -> [Int] {
+proof fn solution_stays_true(
+  solution: Solution,
+  event: Event,
+  stations: Stations,
+  earlier: TravelTimes,
+  times: TravelTimes,
+) {
+  require solution.is_true_to(event, stations, earlier), times.follows(earlier)
+  claim solution.is_true_to(event, stations, times)
+
+  remaining = picks_at(unrejected(solution.rejected, event.picks.size), event.picks)
+  prove identical(Start.of(event, times.grids), Start.of(event, earlier.grids))
+  fit_stays_true(solution.start, event.picks, stations, earlier, times)
+  fit_stays_true(solution.revised, event.picks, stations, earlier, times)
+  outcome_stays_true(
+    solution.outcome,
+    Start.of(event, times.grids),
+    remaining,
+    stations,
+    earlier,
+    times,
+  )
+}
+
+spec fn unrejected(rejected: [Int], count: Int) -> [Int] {
+  claim every at in result { 0 <= at < count }
+  claim every i in 0..result.size {
+    every later in i + 1..result.size { result[i] < result[later] }
+  }
+
   range_list(0, count).filter(at => not rejected.has(at))
+}
+
+spec fn picks_at(positions: [Int], picks: [Pick]) -> [Pick] {
+  require every at in positions { 0 <= at < picks.size }
+  claim result.size == positions.size
+  claim every number, at in positions { identical(result[number], picks[at]) }
+
+  positions.map(at => picks[at])
 }
 
 // It's the same fit, with only the readings at these positions.
@@ -107,7 +144,13 @@ pub fn solve_all(
     invariant times.follows(old times)
       and are_solutions_of(solutions, events[..at], stations, times)
 
-    solutions.push(solve(event, stations, edit times, limits))
+    spec earlier = times
+    solution = solve(event, stations, edit times, limits)
+    prove every i in 0..at { solutions[i].is_true_to(events[i], stations, times) } by {
+      solution_stays_true(solutions[i], events[i], stations, earlier, times)
+    }
+
+    solutions.push(solution)
   }
 
   solutions
@@ -115,6 +158,42 @@ pub fn solve_all(
 
 // A relocation on the `remaining` picks. Both lists have positions among the event's picks.
 data Attempt { rejected: List<Size>, remaining: List<Size>, outcome: Outcome }
+
+spec fn Attempt.is_true_to(
+  self,
+  from: Start,
+  start: Fit,
+  picks: [Pick],
+  stations: Stations,
+  times: TravelTimes,
+) -> Bool {
+  opaque
+  @remaining == unrejected(@rejected, picks.size)
+    and is_part_of(@outcome.start, start, @remaining)
+    and @outcome.is_true_to(from, picks_at(@remaining, picks), stations, times)
+}
+
+proof fn attempt_stays_true(
+  attempt: Attempt,
+  from: Start,
+  start: Fit,
+  picks: [Pick],
+  stations: Stations,
+  earlier: TravelTimes,
+  times: TravelTimes,
+) {
+  require attempt.is_true_to(from, start, picks, stations, earlier), times.follows(earlier)
+  claim attempt.is_true_to(from, start, picks, stations, times)
+
+  outcome_stays_true(
+    attempt.outcome,
+    from,
+    picks_at(attempt.remaining, picks),
+    stations,
+    earlier,
+    times,
+  )
+}
 
 // A pick's position, and the size of its residual at the result.
 data Suspect { at: Size, seconds: F64 }
@@ -129,15 +208,27 @@ fn solve(event: Event, stations: Stations, edit times: TravelTimes, limits: Limi
   var best = relocate_without([], from, start, picks, stations, edit times, limits.max_iterations)
   var outside_queries = best.outcome.outside_queries
   while limits.is_exceeded_in(best) {
+    invariant times.follows(old times) and start.is_true_to(picks, stations, times)
+    invariant best.is_true_to(from, start, picks, stations, times)
+
     suspects = best.worst_that_can_go(start, picks)
     if not suspects.any(suspect => limits.is_exceeded_by(suspect)) { break }
 
     // They're tried in the catalog's order, since `min_by` gives a tie to the first.
     var attempts = List<Attempt>()
     for suspect in suspects.sorted_by(suspect => suspect.at) {
+      invariant times.follows(old times) and start.is_true_to(picks, stations, times)
+      invariant every tried in attempts { tried.is_true_to(from, start, picks, stations, times) }
+
       rejected = (copy best.rejected) + [suspect.at]
+      spec earlier = times
       attempt =
         relocate_without(rejected, from, start, picks, stations, edit times, limits.max_iterations)
+      proof fit_stays_true(start, picks, stations, earlier, times)
+      prove every tried in attempts { tried.is_true_to(from, start, picks, stations, times) } by {
+        attempt_stays_true(tried, from, start, picks, stations, earlier, times)
+      }
+
       outside_queries += attempt.outcome.outside_queries
       attempts.push(attempt)
     }
@@ -145,7 +236,10 @@ fn solve(event: Event, stations: Stations, edit times: TravelTimes, limits: Limi
     best = attempts.min_by(attempt => attempt.rms()) else panic("there was a suspect")
   }
 
+  spec earlier = times
   revised = best.fit_of_every_pick(start, picks, stations, edit times)
+  proof fit_stays_true(start, picks, stations, earlier, times)
+  proof attempt_stays_true(best, from, start, picks, stations, earlier, times)
   if best.outcome.verdict is :moved(_) {
     outside_queries += best.rejected.count(at => revised.gap(at) is some(:outside_grid))
   }
@@ -178,6 +272,13 @@ fn relocate_without(
   edit times: TravelTimes,
   max_iterations: IterationLimit,
 ) -> Attempt {
+  proved require start.is_true_to(picks, stations, times)
+
+  claim times.follows(old times)
+  claim if succeeds {
+    result.rejected == rejected and result.is_true_to(from, start, picks, stations, times)
+  }
+
   remaining = positions_except(rejected, picks.size)
   outcome = relocate(
     from,
@@ -191,6 +292,8 @@ fn relocate_without(
 }
 
 fn positions_except(rejected: [Size], count: Size) -> List<Size> {
+  claim result == unrejected(rejected, count)
+
   var remaining = List<Size>()
   for at in 0..count {
     if not rejected.has(at) { remaining.push(at) }
@@ -245,11 +348,31 @@ fn Attempt.fit_of_every_pick(
   stations: Stations,
   edit times: TravelTimes,
 ) -> Fit {
+  proved require start.is_true_to(picks, stations, times),
+    any from: Start { @is_true_to(from, start, picks, stations, times) }
+
+  claim times.follows(old times)
+  claim if succeeds {
+    result.is_true_to(picks, stations, times)
+      and if @outcome.verdict is :moved(end) {
+        is_part_of(end, result, @remaining)
+      } else {
+        identical(result, start)
+      }
+  }
+
   :moved(end) = @outcome.verdict else return start
   if @rejected.is_empty() { return end }
 
   // The others keep the readings that were judged, even if the library has failed there since.
   var fit = Fit.at(end.hypocenter, picks, stations, edit times)
-  for number, at in @remaining { fit.readings[at] = end.readings[number] }
+  proof fit_stays_true(end, picks_at(@remaining, picks), stations, old times, times)
+  for number, at in @remaining {
+    invariant identical(fit.hypocenter, end.hypocenter) and fit.is_true_to(picks, stations, times)
+    invariant every i in 0..number { identical(fit.readings[@remaining[i]], end.readings[i]) }
+
+    fit.readings[at] = end.readings[number]
+  }
+
   fit
 }

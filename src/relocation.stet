@@ -1,7 +1,7 @@
 // Relocates an event, and decides whether its new location may replace the old one.
 import ./catalog { Pick }
 import ./earth { Hypocenter }
-import ./fit { Fit, sum_of_squares }
+import ./fit { Fit, fit_stays_true, sum_of_squares }
 import ./search { IterationLimit, Search, are_comparable, depth_limits, share_enough_picks }
 import ./start { Start }
 import ./stations { Stations }
@@ -51,6 +51,21 @@ pub spec fn Outcome.is_true_to(
       :kept(:no_better_move) => can_move and @iterations == 0 and not @ran_out_of_iterations
       else => can_move and @iterations > 0 and is_fair(@verdict, @start, @end, picks)
     }
+}
+
+pub proof fn outcome_stays_true(
+  outcome: Outcome,
+  from: Start,
+  picks: [Pick],
+  stations: Stations,
+  earlier: TravelTimes,
+  times: TravelTimes,
+) {
+  require outcome.is_true_to(from, picks, stations, earlier), times.follows(earlier)
+  claim outcome.is_true_to(from, picks, stations, times)
+
+  fit_stays_true(outcome.start, picks, stations, earlier, times)
+  fit_stays_true(outcome.end, picks, stations, earlier, times)
 }
 
 // The verdict that's due to a search that has left its start.
