@@ -3,14 +3,15 @@ import ./catalog { Event, Pick }
 import ./fit { Fit, fit_stays_true }
 import ./least_squares { mean }
 import ./relocation { Outcome, outcome_stays_true, relocate }
-import ./search { IterationLimit }
+import ./search {
+  IterationLimit, are_enough_pairs, are_enough_stations, has_five_different, has_three_different,
+}
 import ./start { Start }
 import ./stations { Stations }
 import ./travel_times { TravelTimes }
 
 // What rejecting has to leave. Four picks would fit almost anything.
 const min_pairs = 5
-const min_stations = 3
 
 // A wrong pick pulls the event toward itself, so the largest residual is often a good pick's.
 const max_suspects = 3
@@ -60,6 +61,7 @@ pub spec fn Solution.is_true_to(
   identical(@start.hypocenter, from.hypocenter(event))
     and @start.is_true_to(picks, stations, times)
     and @revised.is_true_to(picks, stations, times)
+    and may_reject(@rejected, @start, picks)
     and @outcome.is_true_to(from, picks_at(remaining, picks), stations, times)
     and is_part_of(@outcome.start, @start, remaining)
     and if @outcome.verdict is :moved(end) {
@@ -67,6 +69,24 @@ pub spec fn Solution.is_true_to(
     } else {
       identical(@revised, @start)
     }
+}
+
+// None of them is marked `keep`, and they don't leave too few.
+spec fn may_reject(rejected: [Int], start: Fit, picks: [Pick]) -> Bool {
+  opaque
+  (every at in rejected { 0 <= at < picks.size and not picks[at].is_vouched_for })
+    and (rejected.is_empty() or has_enough_without(rejected, start, picks))
+}
+
+// Of the picks that have a time at the start, more than half are left, with five different pairs of
+// station and phase from three stations.
+spec fn has_enough_without(rejected: [Int], start: Fit, picks: [Pick]) -> Bool {
+  opaque
+  timed = range_list(0, picks.size).filter(at => start.has_time(at))
+  left = timed.filter(at => not rejected.has(at))
+  left.size * 2 > timed.size
+    and has_five_different(left.map(at => (picks[at].station.bytes, picks[at].phase.bytes)))
+    and has_three_different(left.map(at => picks[at].station.bytes))
 }
 
 proof fn solution_stays_true(
@@ -198,9 +218,34 @@ proof fn attempt_stays_true(
 // A pick's position, and the size of its residual at the result.
 data Suspect { at: Size, seconds: F64 }
 
+spec fn was_relocated_on(picks: [Pick], outcome: Outcome, max_iterations: Int) -> Bool {
+  any relocate(_, _, given, _, _, limit) returned found {
+    identical(given, picks) and limit == max_iterations and identical(found, outcome)
+  }
+}
+
+spec fn Attempt.was_made(self, picks: [Pick], max_iterations: Int) -> Bool {
+  (every at in @remaining { at < picks.size })
+    and was_relocated_on(picks_at(@remaining, picks), @outcome, max_iterations)
+}
+
 fn solve(event: Event, stations: Stations, edit times: TravelTimes, limits: Limits) -> Solution {
   claim times.follows(old times)
   claim if succeeds { result.is_true_to(event, stations, times) }
+
+  // A rejected pick has no say. The outcome is that of a relocation that was given just the others.
+  claim if succeeds {
+    was_relocated_on(
+      picks_at(unrejected(result.rejected, event.picks.size), event.picks),
+      result.outcome,
+      limits.max_iterations,
+    )
+  }
+
+  // With no limit, an event is relocated once, on all of its picks.
+  claim if limits.max_residual is none {
+    relocate.calls.size <= 1 and if succeeds { result.rejected.is_empty() } else { true }
+  }
 
   picks = event.picks
   from = Start.of(event, times.grids)
@@ -210,6 +255,11 @@ fn solve(event: Event, stations: Stations, edit times: TravelTimes, limits: Limi
   while limits.is_exceeded_in(best) {
     invariant times.follows(old times) and start.is_true_to(picks, stations, times)
     invariant best.is_true_to(from, start, picks, stations, times)
+    invariant may_reject(best.rejected, start, picks)
+      and best.was_made(picks, limits.max_iterations)
+    invariant if limits.max_residual is none {
+      best.rejected.is_empty() and relocate.calls.size == 1
+    }
 
     suspects = best.worst_that_can_go(start, picks)
     if not suspects.any(suspect => limits.is_exceeded_by(suspect)) { break }
@@ -219,8 +269,12 @@ fn solve(event: Event, stations: Stations, edit times: TravelTimes, limits: Limi
     for suspect in suspects.sorted_by(suspect => suspect.at) {
       invariant times.follows(old times) and start.is_true_to(picks, stations, times)
       invariant every tried in attempts { tried.is_true_to(from, start, picks, stations, times) }
+      invariant every tried in attempts {
+        may_reject(tried.rejected, start, picks) and tried.was_made(picks, limits.max_iterations)
+      }
 
       rejected = (copy best.rejected) + [suspect.at]
+      prove may_reject(rejected, start, picks)
       spec earlier = times
       attempt =
         relocate_without(rejected, from, start, picks, stations, edit times, limits.max_iterations)
@@ -276,8 +330,11 @@ fn relocate_without(
 
   claim times.follows(old times)
   claim if succeeds {
-    result.rejected == rejected and result.is_true_to(from, start, picks, stations, times)
+    identical(result.rejected, rejected) and result.is_true_to(from, start, picks, stations, times)
   }
+
+  claim relocate.calls.size == 1
+  claim if succeeds { result.was_made(picks, max_iterations) }
 
   remaining = positions_except(rejected, picks.size)
   outcome = relocate(
@@ -315,6 +372,10 @@ fn Attempt.suspects(self) -> List<Suspect> {
 
 // The sort is stable, so a tie goes to the pick that's first in the catalog.
 fn Attempt.worst_that_can_go(self, start: Fit, picks: [Pick]) -> List<Suspect> {
+  proved require start.readings.size == picks.size, may_reject(@rejected, start, picks)
+
+  claim every suspect in result { may_reject(@rejected + [suspect.at], start, picks) }
+
   var worst = List<Suspect>()
   for suspect in @suspects().sorted_by(suspect => -suspect.seconds) {
     if picks[suspect.at].is_vouched_for { continue }
@@ -325,12 +386,27 @@ fn Attempt.worst_that_can_go(self, start: Fit, picks: [Pick]) -> List<Suspect> {
   worst
 }
 
-fn leaves_enough(rejected: [Size], start: Fit, picks: [Pick]) -> Bool {
+fn leaves_enough(rejected: [Int], start: Fit, picks: [Pick]) -> Bool {
+  proved require start.readings.size == picks.size
+
+  claim result == has_enough_without(rejected, start, picks)
+
   timed = start.shared_picks(start)
+  spec positions = range_list(0, picks.size)
+  proof filter_same(
+    positions,
+    at => start.has_time(at) and start.has_time(at),
+    at => start.has_time(at),
+  )
+  prove timed == positions.filter(at => start.has_time(at))
   left = timed.filter(at => not rejected.has(at))
+  prove left == positions.filter(at => start.has_time(at)).filter(at => not rejected.has(at))
   left.size * 2 > timed.size
-    and Set.of(left.map(at => (picks[at].station.bytes, picks[at].phase.bytes))).size >= min_pairs
-    and Set.of(left.map(at => picks[at].station.bytes)).size >= min_stations
+    and are_enough_pairs(
+      left.map(at => (picks[at].station.bytes, picks[at].phase.bytes)),
+      min_pairs,
+    )
+    and are_enough_stations(left.map(at => picks[at].station.bytes))
 }
 
 // The squares are added in order of size. Otherwise rounding would break the tie between two copies

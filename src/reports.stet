@@ -181,17 +181,48 @@ fn mean_and_rms(residuals: [F64]) -> List<Text> {
 // A row for each pick, in the catalog's order. Holding every event's rows at once would nearly
 // double a run's memory.
 pub fn Results.picks_csv(self) -> Text {
+  claim result.bytes
+    == pick_header.bytes
+      + ['\n']
+      + range_list(0, @catalog.events.size).flat_map(number => csv_lines(@pick_rows(number)).bytes)
+
   var text = "{pick_header}\n"
   for number in 0..@catalog.events.size { text.add(csv_lines(@pick_rows(number))) }
   text
 }
 
 fn Results.pick_rows(self, number: Size) -> List<Row> {
+  require number < @catalog.events.size
+
+  claim result.size == @catalog.events[number].picks.size
+  claim every at, row in result {
+    is_pick_row_of(row, @catalog.events[number], at, @solutions[number])
+  }
+
   event = @catalog.events[number]
   List.filled_by(event.picks.size, at => pick_row(event, at, @solutions[number], @stations))
 }
 
+spec fn is_pick_row_of(row: Row, event: Event, at: Int, solution: Solution) -> Bool {
+  [id, station, phase, line, _, _, _, status] = row else return false
+  pick = event.picks.get(at) else return false
+  is_rejected = any rejected in solution.rejected { rejected == at }
+  id == event.id
+    and station == pick.station
+    and phase == pick.phase
+    and line.bytes == signed_decimal(pick.line + 1)
+    and if is_rejected {
+      status == "rejected"
+    } else if solution.start.has_time(at) and solution.revised.has_time(at) {
+      status == "used"
+    } else {
+      status == "skipped"
+    }
+}
+
 fn pick_row(event: Event, at: Size, solution: Solution, stations: Stations) -> Row {
+  claim is_pick_row_of(result, event, at, solution)
+
   pick = event.picks[at]
   [
     event.id,

@@ -241,7 +241,31 @@ spec fn has_four_different(pairs: [([u8], [u8])]) -> Bool {
   }
 }
 
-spec fn has_three_different(codes: [[u8]]) -> Bool {
+pub spec fn has_five_different(pairs: [([u8], [u8])]) -> Bool {
+  opaque
+  any a in pairs {
+    any b in pairs {
+      any c in pairs {
+        any d in pairs {
+          any e in pairs {
+            a != b
+              and a != c
+              and a != d
+              and a != e
+              and b != c
+              and b != d
+              and b != e
+              and c != d
+              and c != e
+              and d != e
+          }
+        }
+      }
+    }
+  }
+}
+
+pub spec fn has_three_different(codes: [[u8]]) -> Bool {
   any a in codes {
     any b in codes {
       any c in codes { a != b and b != c and a != c }
@@ -261,29 +285,32 @@ pub fn are_comparable(before: Fit, after: Fit, picks: [Pick]) -> Bool {
   timed = before.shared_picks(before)
   prove timed.size == range_list(0, picks.size).count(at => before.has_time(at))
 
-  are_enough_pairs(shared.map(at => (picks[at].station.bytes, picks[at].phase.bytes)))
+  are_enough_pairs(shared.map(at => (picks[at].station.bytes, picks[at].phase.bytes)), min_picks)
     and shared.size * 2 > timed.size
     and are_enough_stations(shared.map(at => picks[at].station.bytes))
 }
 
 // A second pick of the same station and phase says nothing more about where the event is.
-fn are_enough_pairs(pairs: [([u8], [u8])]) -> Bool {
-  claim result == has_four_different(pairs)
+pub fn are_enough_pairs(pairs: [([u8], [u8])], needed: Int) -> Bool {
+  require needed > 0
+
+  claim if needed == 4 { result == has_four_different(pairs) }
+  claim if needed == 5 { result == has_five_different(pairs) }
 
   var seen = List<([u8], [u8])>()
   for at, pair in pairs {
-    invariant seen.size < 4 and seen.all_distinct(known => known)
+    invariant seen.size < needed and seen.all_distinct(known => known)
     invariant every known in seen { pairs.has(known) }
     invariant every i in 0..at { seen.has(pairs[i]) }
 
     seen.push_unique(pair)
-    if seen.size == min_picks { return true }
+    if seen.size == needed { return true }
   }
 
   false
 }
 
-fn are_enough_stations(codes: [[u8]]) -> Bool {
+pub fn are_enough_stations(codes: [[u8]]) -> Bool {
   claim result == has_three_different(codes)
 
   Set.of(codes).size >= min_stations
