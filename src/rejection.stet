@@ -99,18 +99,7 @@ proof fn solution_stays_true(
   require solution.is_true_to(event, stations, earlier), times.follows(earlier)
   claim solution.is_true_to(event, stations, times)
 
-  remaining = picks_at(unrejected(solution.rejected, event.picks.size), event.picks)
-  prove identical(Start.of(event, times.grids), Start.of(event, earlier.grids))
   fit_stays_true(solution.start, event.picks, stations, earlier, times)
-  fit_stays_true(solution.revised, event.picks, stations, earlier, times)
-  outcome_stays_true(
-    solution.outcome,
-    Start.of(event, times.grids),
-    remaining,
-    stations,
-    earlier,
-    times,
-  )
 }
 
 spec fn unrejected(rejected: [Int], count: Int) -> [Int] {
@@ -161,6 +150,7 @@ pub fn solve_all(
 
   var solutions = List<Solution>()
   for at, event in events {
+    // The damage that one event finds doesn't make an earlier event's solution untrue.
     invariant times.follows(old times)
       and are_solutions_of(solutions, events[..at], stations, times)
 
@@ -257,9 +247,6 @@ fn solve(event: Event, stations: Stations, edit times: TravelTimes, limits: Limi
     invariant best.is_true_to(from, start, picks, stations, times)
     invariant may_reject(best.rejected, start, picks)
       and best.was_made(picks, limits.max_iterations)
-    invariant if limits.max_residual is none {
-      best.rejected.is_empty() and relocate.calls.size == 1
-    }
 
     suspects = best.worst_that_can_go(start, picks)
     if not suspects.any(suspect => limits.is_exceeded_by(suspect)) { break }
@@ -268,13 +255,14 @@ fn solve(event: Event, stations: Stations, edit times: TravelTimes, limits: Limi
     var attempts = List<Attempt>()
     for suspect in suspects.sorted_by(suspect => suspect.at) {
       invariant times.follows(old times) and start.is_true_to(picks, stations, times)
+
+      // Any of the attempts may become the best, so each has what the outer loop needs.
       invariant every tried in attempts { tried.is_true_to(from, start, picks, stations, times) }
       invariant every tried in attempts {
         may_reject(tried.rejected, start, picks) and tried.was_made(picks, limits.max_iterations)
       }
 
       rejected = (copy best.rejected) + [suspect.at]
-      prove may_reject(rejected, start, picks)
       spec earlier = times
       attempt =
         relocate_without(rejected, from, start, picks, stations, edit times, limits.max_iterations)
@@ -290,10 +278,7 @@ fn solve(event: Event, stations: Stations, edit times: TravelTimes, limits: Limi
     best = attempts.min_by(attempt => attempt.rms()) else panic("there was a suspect")
   }
 
-  spec earlier = times
   revised = best.fit_of_every_pick(start, picks, stations, edit times)
-  proof fit_stays_true(start, picks, stations, earlier, times)
-  proof attempt_stays_true(best, from, start, picks, stations, earlier, times)
   if best.outcome.verdict is :moved(_) {
     outside_queries += best.rejected.count(at => revised.gap(at) is some(:outside_grid))
   }

@@ -65,6 +65,8 @@ pub proof fn outcome_stays_true(
   claim outcome.is_true_to(from, picks, stations, times)
 
   fit_stays_true(outcome.start, picks, stations, earlier, times)
+
+  // The end has to stay true as well, even if the event wasn't moved there.
   fit_stays_true(outcome.end, picks, stations, earlier, times)
 }
 

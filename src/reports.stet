@@ -338,6 +338,7 @@ fn add_gaps(edit rows: List<Row>, event: Event, location: Str, fit: Fit, station
   claim lists_gaps(rows, event, location, fit)
 
   for at, pick in event.picks {
+    // Every gap so far has its row.
     invariant every i in 0..at {
       if fit.readings[i].prediction is :gap(gap) {
         lists(rows, event, event.picks[i], location, gap)

@@ -301,6 +301,8 @@ pub fn are_enough_pairs(pairs: [([u8], [u8])], needed: Int) -> Bool {
   for at, pair in pairs {
     invariant seen.size < needed and seen.all_distinct(known => known)
     invariant every known in seen { pairs.has(known) }
+
+    // No pair has been missed, so an answer of false is right too.
     invariant every i in 0..at { seen.has(pairs[i]) }
 
     seen.push_unique(pair)
