@@ -16,6 +16,8 @@ None.
 10. Every rejected pick is listed, and none is marked `keep`.
 11. Rejecting never leaves too few. Of the picks that have a time at the start, more than half remain, with five different pairs of station and phase from three stations.
 12. Without `--max-residual`, nothing is rejected, and each event is relocated once on all of its picks.
+13. `--trial-depth` only changes where a search begins. The event's start stays what it is, so rule 1 and the reports compare with that, and never with the trial depth.
+14. Without `--trial-depth`, every search begins at the start. An event whose start is already at the trial depth ends where it does without the option.
 
 ## Other rules
 - "A crash" is the library's. If the command itself is killed, it has written nothing, and the next run starts from the beginning.
@@ -34,9 +36,11 @@ None.
 - The residuals have settled when no move that's tried lowers their sum of squares by 0.01%. An event that reaches the limit on iterations is still moved if it fits no worse, and says so.
 - A pick that the moves of two iterations would take out of the tables no longer steers the search. It still counts in the final comparison and the reports.
 - An event "may have stopped short" in events.csv if it's left where its search settled, and a pick that has a travel time there no longer steers, or was lost by one of the last moves that were tried. It's still moved if it fits no worse.
-- A new location is rounded to 0.00001 degrees, a meter of depth and a millisecond before it's judged. Longitudes are read from -180 to 360, and new ones are written from -180 to 180, with times in UTC. If only the origin time moves, the place and depth keep their values.
-- `outside_queries` counts the start and every location that was tried, in each of an event's relocations and for that relocation's picks. It also counts each rejected pick that's outside the grid at the revised location. skipped_picks.csv lists only the start and the revised location.
+- A new location is rounded to 0.00001 degrees, a meter of depth and a millisecond before it's judged. Longitudes are read from -180 to 360, and new ones are written from -180 to 180, with times in UTC. If only the origin time moves, the place and depth keep their values. The trial depth isn't rounded, and an event that's relocated in 0 iterations has that depth, with its start's own epicenter and origin time.
+- `outside_queries` counts the start and every location that was tried, in each of an event's relocations and for that relocation's picks. The trial depth is such a location even if the search can't begin there, but it isn't tried for an event that can't move or already starts there. It also counts each rejected pick that's outside the grid at the revised location. skipped_picks.csv lists only the start and the revised location.
 - `keep` has to be in lower case, and not in a comment.
 - A residual is compared with `--max-residual` before it's rounded for picks.csv, and one that equals the limit isn't over it.
 - A kept event's residuals are those at its start, so it can have rejected picks, or "residuals over the limit". A skipped pick can be rejected or cause that warning too, if it has a time at the result.
-- The library's failures are reported even if only a relocation that wasn't chosen met them.
+- The library's failures are reported even if only a relocation that wasn't chosen met them, or only a trial depth that wasn't used.
+- Each relocation decides by its own picks whether it can begin at the trial depth, so a rejected pick doesn't hold it at the start. A pick that the library fails on there has lost its time too. One that has no time at the start has none to lose.
+- A search that began at the trial depth is always compared with the start, even after 0 iterations. If it ends worse, the event is kept, and isn't searched for again from its start. If it comes back to the start exactly, the event is relocated by 0 km. "No move lowers the sum of squared residuals" is only said of a search that began at the start.
