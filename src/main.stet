@@ -9,9 +9,9 @@ import system
 import tasks
 import ./catalog { Catalog }
 import ./fields { BadLine }
-import ./rejection { Limits, ResidualLimit, solve_all }
+import ./rejection { ResidualLimit, solve_all }
 import ./reports { Results, to_csv }
-import ./search { IterationLimit }
+import ./search { IterationLimit, Plan }
 import ./stations
 import ./travel_times { TravelTimes }
 
@@ -94,8 +94,14 @@ fn run(options: Options) -> Exit {
     fail bad_input("{options.tables.text()}: {e.message}")
   }
 
-  limits = Limits { max_iterations: options.max_iterations, max_residual: options.max_residual }
-  solutions = solve_all(catalog.events, network, edit times, limits) catch lost {
+  plan = Plan { max_iterations: options.max_iterations }
+  solutions = solve_all(
+    catalog.events,
+    network,
+    edit times,
+    plan,
+    options.max_residual,
+  ) catch lost {
     fail bad_input("{options.tables.text()}: {lost.message}")
   }
 
@@ -117,7 +123,7 @@ fn run(options: Options) -> Exit {
 
   damage = results.damage_report()
   for line in damage { Console.print(line) }
-  Console.print(results.summary(counts_rejected: limits.max_residual is not none))
+  Console.print(results.summary(counts_rejected: options.max_residual is not none))
   if damage.is_empty() { :done } else { :damaged_tables }
 }
 

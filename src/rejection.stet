@@ -4,7 +4,7 @@ import ./fit { Fit, fit_stays_true }
 import ./least_squares { mean }
 import ./relocation { Outcome, outcome_stays_true, relocate }
 import ./search {
-  IterationLimit, are_enough_pairs, are_enough_stations, has_five_different, has_three_different,
+  Plan, are_enough_pairs, are_enough_stations, has_five_different, has_three_different,
 }
 import ./start { Start }
 import ./stations { Stations }
@@ -18,8 +18,6 @@ const max_suspects = 3
 
 pub type ResidualLimit = F64
   where it.is_finite() and it > 0.0, "expected a number of seconds above 0"
-
-pub data Limits { max_iterations: IterationLimit, max_residual: ResidualLimit? }
 
 // What became of an event. `outcome` is the relocation that gave its result, and covers only the
 // picks that weren't rejected. `start` and `revised` cover them all.
@@ -143,7 +141,8 @@ pub fn solve_all(
   events: [Event],
   stations: Stations,
   edit times: TravelTimes,
-  limits: Limits,
+  plan: Plan,
+  max_residual: ResidualLimit?,
 ) -> List<Solution> {
   claim times.follows(old times)
   claim if succeeds { are_solutions_of(result, events, stations, times) }
@@ -155,7 +154,7 @@ pub fn solve_all(
       and are_solutions_of(solutions, events[..at], stations, times)
 
     spec earlier = times
-    solution = solve(event, stations, edit times, limits)
+    solution = solve(event, stations, edit times, plan, max_residual)
     prove every i in 0..at { solutions[i].is_true_to(events[i], stations, times) } by {
       solution_stays_true(solutions[i], events[i], stations, earlier, times)
     }
@@ -208,18 +207,24 @@ proof fn attempt_stays_true(
 // A pick's position, and the size of its residual at the result.
 data Suspect { at: Size, seconds: F64 }
 
-spec fn was_relocated_on(picks: [Pick], outcome: Outcome, max_iterations: Int) -> Bool {
-  any relocate(_, _, given, _, _, limit) returned found {
-    identical(given, picks) and limit == max_iterations and identical(found, outcome)
+spec fn was_relocated_on(picks: [Pick], outcome: Outcome, plan: Plan) -> Bool {
+  any relocate(_, _, given, _, _, followed) returned found {
+    identical(given, picks) and identical(followed, plan) and identical(found, outcome)
   }
 }
 
-spec fn Attempt.was_made(self, picks: [Pick], max_iterations: Int) -> Bool {
+spec fn Attempt.was_made(self, picks: [Pick], plan: Plan) -> Bool {
   (every at in @remaining { at < picks.size })
-    and was_relocated_on(picks_at(@remaining, picks), @outcome, max_iterations)
+    and was_relocated_on(picks_at(@remaining, picks), @outcome, plan)
 }
 
-fn solve(event: Event, stations: Stations, edit times: TravelTimes, limits: Limits) -> Solution {
+fn solve(
+  event: Event,
+  stations: Stations,
+  edit times: TravelTimes,
+  plan: Plan,
+  max_residual: ResidualLimit?,
+) -> Solution {
   claim times.follows(old times)
   claim if succeeds { result.is_true_to(event, stations, times) }
 
@@ -228,28 +233,27 @@ fn solve(event: Event, stations: Stations, edit times: TravelTimes, limits: Limi
     was_relocated_on(
       picks_at(unrejected(result.rejected, event.picks.size), event.picks),
       result.outcome,
-      limits.max_iterations,
+      plan,
     )
   }
 
   // With no limit, an event is relocated once, on all of its picks.
-  claim if limits.max_residual is none {
+  claim if max_residual is none {
     relocate.calls.size <= 1 and if succeeds { result.rejected.is_empty() } else { true }
   }
 
   picks = event.picks
   from = Start.of(event, times.grids)
   start = Fit.at(from.hypocenter(event), picks, stations, edit times)
-  var best = relocate_without([], from, start, picks, stations, edit times, limits.max_iterations)
+  var best = relocate_without([], from, start, picks, stations, edit times, plan)
   var outside_queries = best.outcome.outside_queries
-  while limits.is_exceeded_in(best) {
+  while best.exceeds(max_residual) {
     invariant times.follows(old times) and start.is_true_to(picks, stations, times)
     invariant best.is_true_to(from, start, picks, stations, times)
-    invariant may_reject(best.rejected, start, picks)
-      and best.was_made(picks, limits.max_iterations)
+    invariant may_reject(best.rejected, start, picks) and best.was_made(picks, plan)
 
     suspects = best.worst_that_can_go(start, picks)
-    if not suspects.any(suspect => limits.is_exceeded_by(suspect)) { break }
+    if not suspects.any(suspect => suspect.exceeds(max_residual)) { break }
 
     // They're tried in the catalog's order, since `min_by` gives a tie to the first.
     var attempts = List<Attempt>()
@@ -259,13 +263,12 @@ fn solve(event: Event, stations: Stations, edit times: TravelTimes, limits: Limi
       // Any of the attempts may become the best, so each has what the outer loop needs.
       invariant every tried in attempts { tried.is_true_to(from, start, picks, stations, times) }
       invariant every tried in attempts {
-        may_reject(tried.rejected, start, picks) and tried.was_made(picks, limits.max_iterations)
+        may_reject(tried.rejected, start, picks) and tried.was_made(picks, plan)
       }
 
       rejected = (copy best.rejected) + [suspect.at]
       spec earlier = times
-      attempt =
-        relocate_without(rejected, from, start, picks, stations, edit times, limits.max_iterations)
+      attempt = relocate_without(rejected, from, start, picks, stations, edit times, plan)
       proof fit_stays_true(start, picks, stations, earlier, times)
       prove every tried in attempts { tried.is_true_to(from, start, picks, stations, times) } by {
         attempt_stays_true(tried, from, start, picks, stations, earlier, times)
@@ -284,7 +287,7 @@ fn solve(event: Event, stations: Stations, edit times: TravelTimes, limits: Limi
   }
 
   Solution {
-    has_residuals_over_limit: limits.is_exceeded_in(best),
+    has_residuals_over_limit: best.exceeds(max_residual),
     outcome: take best.outcome,
     start,
     revised,
@@ -293,12 +296,12 @@ fn solve(event: Event, stations: Stations, edit times: TravelTimes, limits: Limi
   }
 }
 
-fn Limits.is_exceeded_by(self, suspect: Suspect) -> Bool {
-  @max_residual is some(limit) and suspect.seconds > limit
+fn Suspect.exceeds(self, max_residual: ResidualLimit?) -> Bool {
+  max_residual is some(limit) and @seconds > limit
 }
 
-fn Limits.is_exceeded_in(self, attempt: Attempt) -> Bool {
-  attempt.suspects().any(suspect => @is_exceeded_by(suspect))
+fn Attempt.exceeds(self, max_residual: ResidualLimit?) -> Bool {
+  @suspects().any(suspect => suspect.exceeds(max_residual))
 }
 
 // The relocation isn't given the rejected picks at all, so they can have no say in it.
@@ -309,7 +312,7 @@ fn relocate_without(
   picks: [Pick],
   stations: Stations,
   edit times: TravelTimes,
-  max_iterations: IterationLimit,
+  plan: Plan,
 ) -> Attempt {
   proved require start.is_true_to(picks, stations, times)
 
@@ -319,7 +322,7 @@ fn relocate_without(
   }
 
   claim relocate.calls.size == 1
-  claim if succeeds { result.was_made(picks, max_iterations) }
+  claim if succeeds { result.was_made(picks, plan) }
 
   remaining = positions_except(rejected, picks.size)
   outcome = relocate(
@@ -328,7 +331,7 @@ fn relocate_without(
     remaining.map(at => picks[at]),
     stations,
     edit times,
-    max_iterations,
+    plan,
   )
   Attempt { rejected, remaining, outcome }
 }

@@ -6,10 +6,15 @@ const every_station: List<Text> = ["FAR", "MID", "N", "E", "S", "W"]
 fn truth() -> Hypocenter { hypocenter(0.0, 0.0, 12.0) }
 fn guess() -> Hypocenter { hypocenter(-4.0, 3.0, 7.0, 500ms) }
 
-fn solution_of(listed: Hypocenter, picks: [Pick], max_residual: ResidualLimit?) -> Solution {
+fn solution_of(
+  listed: Hypocenter,
+  picks: [Pick],
+  max_residual: ResidualLimit?,
+  trial_depth: F64? = none,
+) -> Solution {
   var times = half_space()
   event = Event { id: "a", line: 0, hypocenter: listed, picks }
-  solve(event, network(), edit times, Limits { max_iterations: 100, max_residual })
+  solve(event, network(), edit times, Plan { trial_depth, max_iterations: 100 }, max_residual)
 }
 
 test "a wrong pick is only rejected if there's a limit, and isn't if it's vouched for" {
@@ -100,6 +105,7 @@ test "however bad its picks are, an event ends where it would without the reject
   east: Offset,
   north: Offset,
   depth: Depth,
+  trial: Depth?,
 ) {
   exact = picks_from(truth(), every_station)
   picks = exact[..6] + extra.map(drawn => {
@@ -112,13 +118,14 @@ test "however bad its picks are, an event ends where it would without the reject
   })
 
   listed = hypocenter(F64(east), F64(north), F64(depth))
-  solution = solution_of(listed, picks, 0.2)
+  trial_depth = trial.map(km => F64(km))
+  solution = solution_of(listed, picks, 0.2, trial_depth)
   var rest = List<Pick>()
   for at, pick in picks {
     if solution.rejected.has(at) { expect not pick.is_vouched_for } else { rest.push(pick) }
   }
 
-  twin = solution_of(listed, rest, none)
+  twin = solution_of(listed, rest, none, trial_depth)
   expect solution.outcome.verdict == twin.outcome.verdict
     and solution.outcome.iterations == twin.outcome.iterations
   expect solution.revised.hypocenter == twin.revised.hypocenter

@@ -2,7 +2,7 @@
 import ./catalog { Pick }
 import ./earth { Hypocenter }
 import ./fit { Fit, fit_stays_true, sum_of_squares }
-import ./search { IterationLimit, Search, are_comparable, depth_limits, share_enough_picks }
+import ./search { Plan, Search, are_comparable, depth_limits, share_enough_picks }
 import ./start { Start }
 import ./stations { Stations }
 import ./travel_times { TravelTimes }
@@ -49,7 +49,9 @@ pub spec fn Outcome.is_true_to(
       :kept(:outside_tables) => @iterations == 0
       :kept(:too_few_picks) => not can_move and @iterations == 0
       :kept(:no_better_move) => can_move and @iterations == 0 and not @ran_out_of_iterations
-      else => can_move and @iterations > 0 and is_fair(@verdict, @start, @end, picks)
+      else => can_move
+        and (@iterations > 0 or @end.hypocenter.depth != @start.hypocenter.depth)
+        and is_fair(@verdict, @start, @end, picks)
     }
 }
 
@@ -96,7 +98,7 @@ pub fn relocate(
   picks: [Pick],
   stations: Stations,
   edit times: TravelTimes,
-  max_iterations: IterationLimit,
+  plan: Plan,
 ) -> Outcome {
   proved require start.is_true_to(picks, stations, times)
 
@@ -108,9 +110,9 @@ pub fn relocate(
   // An event with enough picks is searched for once, and the outcome has that search's results.
   claim Search.run.calls.size <= 1
   claim if succeeds and result.verdict is not :kept(:outside_tables | :too_few_picks) {
-    any Search.run(first, _, _, _, limit) returned search {
+    any Search.run(first, _, _, _, followed) returned search {
       identical(first, result.start)
-        and limit == max_iterations
+        and identical(followed, plan)
         and identical(search.fit, result.end)
         and search.iterations == result.iterations
         and search.outside_queries == result.outside_queries
@@ -122,7 +124,7 @@ pub fn relocate(
 
   can_move = from is not :outside_tables and are_comparable(start, start, picks)
   search = if can_move {
-    Search.run(start, picks, stations, edit times, max_iterations)
+    Search.run(start, picks, stations, edit times, plan)
   } else {
     Search.from(start)
   }
@@ -131,7 +133,7 @@ pub fn relocate(
     :kept(:outside_tables)
   } else if not can_move {
     :kept(:too_few_picks)
-  } else if search.iterations == 0 {
+  } else if search.iterations == 0 and not search.began_at_trial_depth {
     :kept(:no_better_move)
   } else {
     judge(start, search.fit, picks)
@@ -152,9 +154,9 @@ pub fn relocate(
   }
 }
 
-// Each iteration improves on the one before, but picks can enter and leave the grid along the way.
-// So the end is compared with the start, both on the picks that they share and on all that each
-// has.
+// Each iteration improves on the one before, but a trial depth may fit worse than the start, and
+// picks can enter and leave the grid along the way. So the end is compared with the start, both on
+// the picks that they share and on all that each has.
 fn judge(start: Fit, end: Fit, picks: [Pick]) -> Verdict {
   proved require start.readings.size == picks.size
 

@@ -1,23 +1,25 @@
 import sim
 import ./catalog { Event }
 import ./fake_library { CallLog, Calls, CrashingLibrary }
+import ./search { IterationLimit }
 import ./synthetic { half_space, hypocenter, network, picks_from }
 import ./tables { Tables }
 
 const every_station: List<Text> = ["FAR", "MID", "N", "E", "S", "W"]
 
-fn outcome_of(start: Hypocenter, picks: [Pick], max_iterations: IterationLimit = 100) -> Outcome {
+fn outcome_of(
+  start: Hypocenter,
+  picks: [Pick],
+  max_iterations: IterationLimit = 100,
+  trial_depth: F64? = none,
+) -> Outcome {
   var times = half_space()
   event = Event { id: "a", line: 0, hypocenter: start, picks }
   from = Start.of(event, times.grids)
-  relocate(
-    from,
-    fit_at(from.hypocenter(event), picks),
-    picks,
-    network(),
-    edit times,
+  relocate(from, fit_at(from.hypocenter(event), picks), picks, network(), edit times, Plan {
+    trial_depth,
     max_iterations,
-  )
+  })
 }
 
 fn fit_at(trial: Hypocenter, picks: [Pick]) -> Fit {
@@ -115,6 +117,37 @@ test "an event beside a malformed row is relocated by its other picks" with Call
   }
 }
 
+test "going to the trial depth isn't an iteration" {
+  picks = picks_from(hypocenter(0.0, 0.0, 12.0))
+  best = outcome_of(hypocenter(6.0, -5.0, 3.0, 1s), picks).revised().hypocenter
+  listed = Hypocenter { ..best, depth: 0.0 }
+  outcome = outcome_of(listed, picks, max_iterations: 1, trial_depth: best.depth)
+  expect outcome.new_hypocenter() == best and outcome.start.hypocenter == listed
+  expect outcome.iterations == 0 and not outcome.ran_out_of_iterations
+}
+
+test "a search that beats its trial depth still has to beat the start" {
+  picks = picks_from(hypocenter(0.0, 0.0, 12.0))
+  best = outcome_of(hypocenter(6.0, -5.0, 3.0, 1s), picks).revised().hypocenter
+  outcome = outcome_of(best, picks, max_iterations: 1, trial_depth: 40.0)
+  expect outcome.iterations == 1 and outcome.verdict == :kept(:would_fit_worse)
+}
+
+test "the queries at the trial depth are counted once, and only if the event can go there" {
+  // FAR's two picks are outside the grid at every depth.
+  (start, picks) =
+    (hypocenter(15.0, 0.0, 5.0), picks_from(hypocenter(15.0, 0.0, 12.0), every_station))
+  twin = outcome_of(Hypocenter { ..start, depth: 20.0 }, picks)
+  expect outcome_of(start, picks, trial_depth: 20.0).outside_queries == twin.outside_queries + 2
+
+  plain = outcome_of(start, picks)
+  expect outcome_of(start, picks, trial_depth: 5.0).outside_queries == plain.outside_queries
+  expect outcome_of(start, picks, trial_depth: 41.0).outside_queries == plain.outside_queries + 12
+  expect outcome_of(start, picks[..5], trial_depth: 20.0).outside_queries == 2
+  expect outcome_of(Hypocenter { ..start, depth: 41.0 }, picks, trial_depth: 20.0).outside_queries
+    == 12
+}
+
 type Station = Int where 0 <= it < 6
 type Depth = Int where -1 <= it <= 41
 data AnyPick { station: Station, is_s: Bool, error_ms: i16 }
@@ -156,10 +189,12 @@ test "however bad its picks are, no event ends up fitting worse" (
   east: i8,
   north: i8,
   depth: Depth,
+  trial: Depth?,
 ) {
   picks = picks_from(hypocenter(0.0, 0.0, 12.0), every_station)[..6] + to_picks(extra)
   listed = hypocenter(F64(east), F64(north), F64(depth))
   start = Hypocenter { ..listed, depth: max(listed.depth, 0.0) }
-  revised = outcome_of(listed, picks).new_hypocenter() else start
+  revised =
+    outcome_of(listed, picks, trial_depth: trial.map(km => F64(km))).new_hypocenter() else start
   expect plain_misfit(revised, picks) <= plain_misfit(start, picks)
 }

@@ -29,6 +29,7 @@ const dampings = [1e-6, 1e-4, 1e-3, 1e-2, 0.1, 1.0, 10.0, 100.0]
 // better location.
 pub type Search {
   pub readonly fit: Fit,
+  pub readonly began_at_trial_depth: Bool = false,
   pub readonly iterations: Int = 0,
   pub readonly is_settled: Bool = false,
   pub readonly is_held_back: Bool = false,
@@ -39,8 +40,33 @@ pub type Search {
 
 pub type IterationLimit = Int where it >= 1
 
+// Where each of a run's searches begins, and how long it may go on.
+pub data Plan { trial_depth: F64? = none, max_iterations: IterationLimit }
+
 pub fn Search.from(start: Fit) -> Search {
   Search { fit: start, outside_queries: start.count_outside() }
+}
+
+// Goes from the start to the trial depth, unless a pick would lose its travel time there.
+fn Search.begin(
+  start: Fit,
+  trial_depth: F64?,
+  picks: [Pick],
+  stations: Stations,
+  edit times: TravelTimes,
+) -> Search {
+  var search = Search.from(start)
+  depth = trial_depth else return search
+  if depth == start.hypocenter.depth { return search }
+
+  trial = Fit.at(Hypocenter { ..start.hypocenter, depth }, picks, stations, edit times)
+  search.outside_queries += trial.count_outside()
+  if trial.has_times_of(start) {
+    search.fit = trial
+    search.began_at_trial_depth = true
+  }
+
+  search
 }
 
 // Iterates until the residuals settle, or the limit is reached.
@@ -49,13 +75,15 @@ pub fn Search.run(
   picks: [Pick],
   stations: Stations,
   edit times: TravelTimes,
-  max_iterations: IterationLimit,
+  plan: Plan,
 ) -> Search {
   proved require start.is_true_to(picks, stations, times)
 
   claim times.follows(old times)
   claim if succeeds { result.fit.is_true_to(picks, stations, times) }
-  claim if succeeds and result.iterations == 0 { identical(result.fit, start) }
+  claim if succeeds and result.iterations == 0 and not result.began_at_trial_depth {
+    identical(result.fit, start)
+  }
 
   // No iteration is repeated or skipped. The one call that isn't counted finds that it has settled.
   claim before Search.iterate(search, _, _, _) {
@@ -64,17 +92,19 @@ pub fn Search.run(
 
   claim if succeeds {
     Search.iterate.calls.size == result.iterations + Int(result.is_settled)
-      and 0 <= result.iterations <= max_iterations
-      and result.is_settled == (result.iterations < max_iterations)
+      and 0 <= result.iterations <= plan.max_iterations
+      and result.is_settled == (result.iterations < plan.max_iterations)
   }
 
-  var search = Search.from(start)
-  while not search.is_settled and search.iterations < max_iterations {
+  var search = Search.begin(start, plan.trial_depth, picks, stations, edit times)
+  while not search.is_settled and search.iterations < plan.max_iterations {
     invariant times.follows(old times) and search.fit.is_true_to(picks, stations, times)
     invariant Search.iterate.calls.size == search.iterations + Int(search.is_settled)
     invariant 0 <= search.iterations
-      and search.iterations + Int(search.is_settled) <= max_iterations
-    invariant if search.iterations == 0 { identical(search.fit, start) }
+      and search.iterations + Int(search.is_settled) <= plan.max_iterations
+    invariant if search.iterations == 0 and not search.began_at_trial_depth {
+      identical(search.fit, start)
+    }
 
     search.iterate(picks, stations, edit times)
   }
