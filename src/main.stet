@@ -9,6 +9,7 @@ import system
 import tasks
 import ./catalog { Catalog }
 import ./fields { BadLine }
+import ./grid { Grid }
 import ./rejection { ResidualLimit, solve_all }
 import ./reports { Results, to_csv }
 import ./search { IterationLimit, Plan }
@@ -23,6 +24,7 @@ data Options {
   out: cli.File,                         // a new or empty folder for the results
   max_iterations: IterationLimit = 100,  // stop moving an event after N iterations
   max_residual: ResidualLimit?,          // reject wrong picks while a residual is over this limit
+  trial_depth: F64?,                     // begin each search at this depth
 }
 
 Options is cli.Cli {
@@ -30,7 +32,8 @@ Options is cli.Cli {
   stations as "STATIONS",
   tables as "TABLES",
   out as "--out FOLDER",
-  max_residual as "--max-residual SECONDS"
+  max_residual as "--max-residual SECONDS",
+  trial_depth as "--trial-depth KM"
 }
 
 table Exit       | code: u8 {
@@ -60,6 +63,12 @@ fn check_unused(folder: cli.File) {
 
   if not names.is_empty() {
     fail bad_input("{folder.text()}: the folder for the results isn't empty")
+  }
+}
+
+fn check_trial_depth(depth: F64, grids: [Grid]) {
+  if not grids.any(grid => grid.depths[0] <= depth <= grid.depths[grid.depths.size - 1]) {
+    fail bad_input("--trial-depth: no table covers a depth of {depth} km")
   }
 }
 
@@ -94,7 +103,9 @@ fn run(options: Options) -> Exit {
     fail bad_input("{options.tables.text()}: {e.message}")
   }
 
-  plan = Plan { max_iterations: options.max_iterations }
+  if options.trial_depth is some(depth) { check_trial_depth(depth, times.grids) }
+
+  plan = Plan { trial_depth: options.trial_depth, max_iterations: options.max_iterations }
   solutions = solve_all(
     catalog.events,
     network,

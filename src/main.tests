@@ -4,7 +4,7 @@ import sim
 import time
 import server/scenarios { CommandResult, check_all_or_nothing, read_file, run_command, write_file }
 import ./catalog { Pick }
-import ./earth { Hypocenter }
+import ./earth { Hypocenter, Place }
 import ./fake_library { CallLog, Calls, CrashingLibrary, Lie, LyingLibrary }
 import ./synthetic { hypocenter, network, picks_from }
 import ./tables { Reply, Tables }
@@ -596,6 +596,136 @@ test "the limit on residuals has to be a finite number above 0" with scenarios {
   })
 }
 
+// These were timed through testdata/layered, from 35.6 -117.9 13, on the hour.
+const layered_picks: List<Text> = [
+  "RIDG P 04.290", "RIDG S 07.422", "COSO P 08.301", "COSO S 14.361", "TRON P 08.930",
+  "TRON S 15.450", "JAWB P 06.565", "JAWB S 11.358", "GARL P 08.232", "GARL S 14.242",
+  "PANA P 15.051", "PANA S 26.038",
+]
+
+// Each is the seconds of an origin time, and a location. A search from the first settles at the
+// second.
+const placeholder = "00.500Z 35.62 -117.88 0"
+const false_minimum = "00.003Z 35.60377 -117.90135 4.785"
+
+fn event_from(hour: Int, listed: Str, picks: [Text] = layered_picks) -> Text {
+  event_at(hour, "12", picks).replace("00.800Z 35.73 -117.51 12", listed)
+}
+
+fn with_catalog(catalog: Str, scene: fn()) {
+  with_example(() => {
+    write_file("catalog", catalog)
+    write_file("stations", concat([example_stations, "PANA 36.10 -117.10\n"]))
+    scene()
+  })
+}
+
+const layered_inputs = "catalog stations testdata/layered"
+
+fn expect_true_location(out: Str) {
+  found =
+    catalog.hypocenter_on(lines_of("{out}/catalog.txt")[0], "ev1") else panic("it's the first line")
+  level = found.place.route_to(Place { latitude: 35.6, longitude: -117.9 }).distance
+  expect level.hypot(found.depth - 13.0) < 0.05
+}
+
+fn files_in(out: Str) -> List<Text?> {
+  ["catalog.txt", "events.csv", "stations.csv", "picks.csv", "skipped_picks.csv"].map(
+    name => read_file("{out}/{name}")
+  )
+}
+
+test "a trial depth avoids a false minimum, where a good pick would be rejected" with scenarios {
+  with_catalog(event_from(1, placeholder), () => {
+    expect run_command("{layered_inputs} --out new --max-residual 0.2 --trial-depth 10")
+      == CommandResult { stdout: "1 event: 1 relocated, 0 kept, 0 picks skipped, 0 rejected\n" }
+    expect_true_location("new")
+    expect run_command("{layered_inputs} --out plain --max-residual 0.2")
+      == CommandResult { stdout: "1 event: 1 relocated, 0 kept, 0 picks skipped, 1 rejected\n" }
+  })
+}
+
+test "an event leaves a false minimum, and the reports still measure from there" with scenarios {
+  with_catalog(event_from(1, false_minimum), () => {
+    expect run_command("{layered_inputs} --out new --trial-depth 10")
+      == CommandResult { stdout: "1 event: 1 relocated, 0 kept, 0 picks skipped\n" }
+    expect_true_location("new")
+    expect columns_of_first_event("new")[3].starts_with("8.2")
+
+    expect run_command("{layered_inputs} --out plain").exit_code == 0
+    for (name, before) in [("events.csv", 5), ("stations.csv", 4), ("picks.csv", 5)] {
+      expect column_in("new/{name}", before) == column_in("plain/{name}", before)
+    }
+  })
+}
+
+fn column_in(path: Str, column: Size) -> List<Text> {
+  lines_of(path).map(row => copy row.split(',').list()[column])
+}
+
+test "an event that starts at the trial depth fares as it does without one" with scenarios {
+  (listed, depth, counts) = each(
+    (false_minimum, "4.785", "0 relocated, 1 kept"),
+    (placeholder, "-0", "1 relocated, 0 kept"),
+    ("00.500Z 35.62 -117.88 -0.5", "0", "1 relocated, 0 kept"),
+  )
+  with_catalog(event_from(1, listed), () => {
+    expect run_command("{layered_inputs} --out new --trial-depth {depth}")
+      == CommandResult { stdout: "1 event: {counts}, 0 picks skipped\n" }
+    expect run_command("{layered_inputs} --out plain").exit_code == 0
+    expect files_in("new") == files_in("plain")
+  })
+}
+
+test "a search begins at the start if a pick's table doesn't reach the trial depth" with scenarios {
+  with_catalog(event_from(1, false_minimum), () => {
+    expect run_command("catalog stations testdata/shallow_s --out new --trial-depth 10")
+      == CommandResult { stdout: "1 event: 0 relocated, 1 kept, 0 picks skipped\n" }
+    expect verdicts_in("new") == ["kept: no move lowers the sum of squared residuals"]
+    expect outside_queries_in("new") == 6 and lines_of("new/skipped_picks.csv").size == 1
+  })
+}
+
+test "a trial depth changes neither an event's start nor whether it can move" with scenarios {
+  p_picks = layered_picks.filter(pick => pick.contains(" P "))
+  one_wrong = layered_picks.map(pick => pick.replace("08.930", "11.930"))
+  events = event_from(1, "00.500Z 35.62 -117.88 -0.5", one_wrong + ["AFAR P 40.000"])
+    + event_from(2, "00.500Z 35.62 -117.88 60", p_picks)
+    + event_from(3, "00.000Z 35.6 -117.9 12.5", p_picks[..3])
+  with_catalog(events, () => {
+    expect run_command("{layered_inputs} --out new --max-residual 0.2 --trial-depth 20")
+      == CommandResult { stdout: "3 events: 1 relocated, 2 kept, 7 picks skipped, 1 rejected\n" }
+    expect_true_location("new")
+    expect rejected_in("new") == ["ev1 TRON P 6"]
+    expect verdicts_in("new") == [
+      relocated_from_top,
+      kept_outside,
+      "kept: it needs travel times for 4 picks from 3 stations",
+    ]
+    expect lines_of("new/skipped_picks.csv")[1]
+      == "ev1,AFAR,P,start,258.524,0.000,it's outside the table's grid"
+    expect lines_of("new/catalog.txt")[1..] == lines_of("catalog")[1..]
+  })
+}
+
+test "a trial depth has to be a number that some table covers" with scenarios {
+  with_catalog(event_from(1, placeholder), () => {
+    depth = each("20.001", "-0.001", "nan", "inf", "-inf", "1e999", "10km", "")
+    run = run_command("{layered_inputs} --out new --trial-depth={depth}")
+    expect run.exit_code == 2 and run.stdout == "" and run.stderr.contains("--trial-depth")
+    expect files_in("new").all(file => file is none)
+  })
+}
+
+test "any one table will do for the trial depth, even if no pick uses it" with scenarios {
+  with_catalog("", () => {
+    command = "catalog stations testdata/staggered --out new --trial-depth"
+    expect run_command("{command} -2.001")
+      == refused("--trial-depth: no table covers a depth of -2.001 km")
+    expect run_command("{command} {each("-2", "40")}").exit_code == 0
+  })
+}
+
 test "an impossible time is reported, and the results are still written" with scenarios {
   with_example(() => {
     sim.allow_panics(3)
@@ -749,8 +879,7 @@ fn all_output(is_rejecting: Bool) -> List<Text?> {
 
   run = run_command("{inputs} --out new{if is_rejecting { " --max-residual 0.5" } else { "" }}")
   expect run.exit_code == 0
-  names = ["catalog.txt", "events.csv", "stations.csv", "picks.csv", "skipped_picks.csv"]
-  [some(run.stdout)] + names.map(name => read_file("new/{name}"))
+  [some(run.stdout)] + files_in("new")
 }
 
 test "nothing is written if the library keeps crashing as it loads" with scenarios {

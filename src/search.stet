@@ -41,7 +41,7 @@ pub type Search {
 pub type IterationLimit = Int where it >= 1
 
 // Where each of a run's searches begins, and how long it may go on.
-pub data Plan { trial_depth: F64? = none, max_iterations: IterationLimit }
+pub data Plan { trial_depth: F64?, max_iterations: IterationLimit }
 
 pub fn Search.from(start: Fit) -> Search {
   Search { fit: start, outside_queries: start.count_outside() }
