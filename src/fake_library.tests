@@ -55,8 +55,8 @@ pub CrashingLibrary is Tables {
 // Ways to be wrong that the port's own check can't see, since it doesn't know the grid.
 pub type Lie = no_time | wider_cell | other_times
 
-// Gives a wrong answer for the first table's cells that begin at a distance.
-pub data LyingLibrary { lie: Lie, near: F64 }
+// Gives a wrong answer for the first table's cells that begin at a distance, from a depth on down.
+pub data LyingLibrary { lie: Lie, near: F64, top: F64 = 0.0 }
 
 pub LyingLibrary is Tables {
   forward open, contents
@@ -65,7 +65,9 @@ pub LyingLibrary is Tables {
     var reply = table_set.interpolate(queries)
     for at, query in queries {
       time = reply.times[at] else continue
-      if query.table == 0 and time.cell.near == @near { reply.times[at] = @lie.about(time) }
+      if query.table == 0 and time.cell.near == @near and time.cell.top >= @top {
+        reply.times[at] = @lie.about(time)
+      }
     }
 
     CallLog.add_answered(queries)

@@ -708,6 +708,70 @@ test "a trial depth changes neither an event's start nor whether it can move" wi
   })
 }
 
+test "a rejected pick doesn't keep a search from the trial depth" with scenarios {
+  // The only S pick is wrong, and its table ends at 8 km.
+  p_picks = layered_picks.filter(pick => pick.contains(" P "))
+  with_catalog(event_from(1, placeholder, p_picks + ["JAWB S 14.358"]), () => {
+    options = "stations testdata/shallow_s --trial-depth 12 --out"
+    expect run_command("catalog {options} new --max-residual 0.2").exit_code == 0
+    expect rejected_in("new") == ["ev1 JAWB S 8"]
+    expect_true_location("new")
+
+    write_file("listed", event_from(1, placeholder, p_picks))
+    expect run_command("listed {options} twin").exit_code == 0
+    expect lines_of("new/catalog.txt")[0] == lines_of("twin/catalog.txt")[0]
+    expect columns_of_first_event("new")[..7] == columns_of_first_event("twin")[..7]
+  })
+}
+
+test "an event that only goes to the trial depth has its numbers unrounded" with scenarios {
+  // One pick is a second early and one is a second late, so no small move gains 0.01%.
+  picks = layered_picks + ["RIDG P 03.290", "RIDG P 05.290"]
+  with_catalog(event_from(1, "00.000123Z 35.600001 242.1 0", picks), () => {
+    expect run_command("{layered_inputs} --out new --trial-depth 13.0001").exit_code == 0
+    expect lines_of("new/catalog.txt")[0]
+      == "event ev1 2026-01-01T01:00:00.000123Z 35.600001 242.1 13.0001 M2.1"
+    expect lines_of("new/events.csv")[1].starts_with("ev1,relocated,0,13.000,14,")
+  })
+}
+
+test "an event is kept if its trial depth leads to a worse place than its start" with scenarios {
+  with_catalog(event_from(1, "00.100Z 35.6 -117.9 13"), () => {
+    expect run_command("{layered_inputs} --out first").exit_code == 0
+    expect run_command("first/catalog.txt stations testdata/layered --out new --trial-depth 0")
+      == CommandResult { stdout: "1 event: 0 relocated, 1 kept, 0 picks skipped\n" }
+    expect verdicts_in("new")
+      == ["kept: the new location would have a larger sum of squared residuals"]
+    expect read_file("new/catalog.txt") == read_file("first/catalog.txt")
+  })
+}
+
+test "an event whose search comes back to its start is relocated by 0 km" with scenarios {
+  with_catalog(event_from(1, placeholder), () => {
+    options = "stations testdata/layered --trial-depth 10 --out"
+    expect run_command("catalog {options} first").exit_code == 0
+    expect run_command("first/catalog.txt {options} new").exit_code == 0
+    expect verdicts_in("new") == ["relocated: "] and columns_of_first_event("new")[3] == "0.000"
+    expect read_file("new/catalog.txt") == read_file("first/catalog.txt")
+  })
+}
+
+test "damage at the trial depth is reported, and the search begins at the start" with scenarios {
+  picks = picks_from(hypocenter(0.0, 0.0, 12.0))
+  with CallLog = Calls {}, Tables = LyingLibrary { lie: :no_time, near: 60.0, top: 30.0 } {
+    with_event(hypocenter(1.0, 1.0, 10.0), picks, () => {
+      run = run_command("{inputs} --out new --trial-depth 35")
+      expect run.exit_code == 1 and run.stdout == """
+        the library gives impossible times for P from 60 to 70 km, at depths of 30 to 40 km
+        1 event: 1 relocated, 0 kept, 0 picks skipped
+
+        """
+      expect run_command("{inputs} --out plain").exit_code == 0
+      expect files_in("new") == files_in("plain")
+    })
+  }
+}
+
 test "a trial depth has to be a number that some table covers" with scenarios {
   with_catalog(event_from(1, placeholder), () => {
     depth = each("20.001", "-0.001", "nan", "inf", "-inf", "1e999", "10km", "")
@@ -858,26 +922,26 @@ test "whatever is added to a line, a refusal names that line" (
 
 test "whichever call crashes the library, the run gives the same results" with scenarios {
   sim.allow_panics(1)
-  is_rejecting = each(false, true)
+  options = each("", " --max-residual 0.5", " --trial-depth 20")
   var calls = 0, expected = List<Text?>()
   with CallLog = Calls {}, Tables = CrashingLibrary {} {
-    with_example(() => expected = all_output(is_rejecting))
+    with_example(() => expected = all_output(options))
     calls = CallLog.count
   }
 
   with CallLog = Calls {}, Tables = CrashingLibrary { crashing_calls: [each(0..calls)] } {
-    with_example(() => { expect all_output(is_rejecting) == expected })
+    with_example(() => { expect all_output(options) == expected })
     expect CallLog.count > calls
   }
 }
 
 // Runs the command, and returns what it printed and saved.
-fn all_output(is_rejecting: Bool) -> List<Text?> {
-  if is_rejecting {
+fn all_output(options: Str) -> List<Text?> {
+  if options.contains("--max-residual") {
     write_file("catalog", event_at(1, "12", ten_with_one_wrong()))
   }
 
-  run = run_command("{inputs} --out new{if is_rejecting { " --max-residual 0.5" } else { "" }}")
+  run = run_command("{inputs} --out new{options}")
   expect run.exit_code == 0
   [some(run.stdout)] + files_in("new")
 }

@@ -133,6 +133,14 @@ test "a search that beats its trial depth still has to beat the start" {
   expect outcome.iterations == 1 and outcome.verdict == :kept(:would_fit_worse)
 }
 
+test "a pick that has no time at the start doesn't keep a search from the trial depth" {
+  // FAR's two picks are outside the grid at every depth.
+  picks = picks_from(hypocenter(15.0, 0.0, 12.0), every_station)
+  best = outcome_of(hypocenter(14.0, 1.0, 10.0), picks).revised().hypocenter
+  outcome = outcome_of(Hypocenter { ..best, depth: 0.0 }, picks, trial_depth: best.depth)
+  expect outcome.new_hypocenter() == best and outcome.iterations == 0
+}
+
 test "the queries at the trial depth are counted once, and only if the event can go there" {
   // FAR's two picks are outside the grid at every depth.
   (start, picks) =
