@@ -61,13 +61,14 @@ def parse_time(text):
 class Survey:
     """Writes catalog.txt, stations.txt and tables/ in the working folder."""
 
-    def __init__(self, event_count, malformed_rows, negative_times=(), stations_per_event=12):
+    def __init__(self, event_count, malformed_rows, negative_times=(), stations_per_event=12, crust=ray_time):
         """`malformed_rows` maps (phase, distance) to the text that replaces that row, and
-        `negative_times` lists the (phase, distance, depth) of nodes whose sign is wrong."""
+        `negative_times` lists the (phase, distance, depth) of nodes whose sign is wrong. `crust`
+        gives the travel time for a phase, a distance and a depth."""
         rng = random.Random(1)
         self.malformed_rows = malformed_rows
         self.rows = {
-            phase: [[round(ray_time(phase, x, z), 4) for z in DEPTHS] for x in DISTANCES]
+            phase: [[round(crust(phase, x, z), 4) for z in DEPTHS] for x in DISTANCES]
             for phase in "PS"
         }
         for phase, x, z in negative_times:
@@ -92,7 +93,7 @@ class Survey:
             lines.append(f"event e{n} {timestamp(origin + rng.gauss(0, 1))} {latitude:.4f} {longitude:.4f} {rng.uniform(0, 40):.1f}")
             for code in rng.sample(sorted(self.stations), stations_per_event):
                 for phase in "PS":
-                    travel = ray_time(phase, distance_between(true, self.stations[code]), true[2])
+                    travel = crust(phase, distance_between(true, self.stations[code]), true[2])
                     lines.append(f"pick {code} {phase} {timestamp(origin + travel + rng.gauss(0, NOISE))}")
         write("catalog.txt", lines)
 
