@@ -13,6 +13,7 @@ import ./grid { Grid }
 import ./rejection { ResidualLimit, solve_all }
 import ./reports { Results, to_csv }
 import ./search { IterationLimit, Plan }
+import ./start { covers }
 import ./stations
 import ./travel_times { TravelTimes }
 
@@ -67,6 +68,8 @@ fn check_unused(folder: cli.File) {
 }
 
 fn check_trial_depth(depth: F64, grids: [Grid]) {
+  claim succeeds == any grid in grids { covers(grid, depth) }
+
   if not grids.any(grid => grid.depths[0] <= depth <= grid.depths[grid.depths.size - 1]) {
     fail bad_input("--trial-depth: no table covers a depth of {depth} km")
   }
@@ -95,6 +98,16 @@ fn run(options: Options) -> Exit {
   }
 
   claim if fails Failure { exit: :bad_input, .. } { save never called }
+
+  // The searches get the trial depth that was asked for, and only if some table covers it.
+  claim before solve_all(_, _, loaded, followed, _) {
+    identical(followed.trial_depth, options.trial_depth)
+      and if options.trial_depth is some(depth) {
+        any grid in loaded.grids { covers(grid, depth) }
+      } else {
+        true
+      }
+  }
 
   catalog = read_input(options.catalog, text => Catalog.read(text))
   network = read_input(options.stations, text => stations.read(text))

@@ -147,6 +147,8 @@ pub fn solve_all(
   claim times.follows(old times)
   claim if succeeds { are_solutions_of(result, events, stations, times) }
 
+  claim before solve(_, _, _, followed, _) { identical(followed, plan) }
+
   var solutions = List<Solution>()
   for at, event in events {
     // The damage that one event finds doesn't make an earlier event's solution untrue.
@@ -237,6 +239,9 @@ fn solve(
     )
   }
 
+  // Even a relocation that isn't chosen follows the plan.
+  claim before relocate(_, _, _, _, _, followed) { identical(followed, plan) }
+
   // With no limit, an event is relocated once, on all of its picks.
   claim if max_residual is none {
     relocate.calls.size <= 1 and if succeeds { result.rejected.is_empty() } else { true }
@@ -322,6 +327,7 @@ fn relocate_without(
   }
 
   claim relocate.calls.size == 1
+  claim before relocate(_, _, _, _, _, followed) { identical(followed, plan) }
   claim if succeeds { result.was_made(picks, plan) }
 
   remaining = positions_except(rejected, picks.size)

@@ -2,7 +2,9 @@
 import ./catalog { Pick }
 import ./earth { Hypocenter }
 import ./fit { Fit, fit_stays_true, sum_of_squares }
-import ./search { Plan, Search, are_comparable, depth_limits, share_enough_picks }
+import ./search {
+  Plan, Search, are_comparable, depth_limits, is_at_trial_depth, share_enough_picks,
+}
 import ./start { Start }
 import ./stations { Stations }
 import ./travel_times { TravelTimes }
@@ -116,10 +118,22 @@ pub fn relocate(
         and identical(search.fit, result.end)
         and search.iterations == result.iterations
         and search.outside_queries == result.outside_queries
+        and (result.verdict is :kept(:no_better_move))
+          == (search.iterations == 0 and not search.began_at_trial_depth)
         and search.is_settled != result.ran_out_of_iterations
         and result.is_held_back
           == (search.is_held_back and result.verdict is :moved(_) | :kept(:no_better_move))
     }
+  }
+
+  // Any other event isn't searched for, even at the trial depth.
+  claim if succeeds and result.verdict is :kept(:outside_tables | :too_few_picks) {
+    identical(times, old times) and result.outside_queries == result.start.count_outside()
+  }
+
+  // Only the trial depth can move an event in no iterations.
+  claim if succeeds and result.iterations == 0 and result.verdict is :moved(end) {
+    is_at_trial_depth(end.hypocenter, result.start.hypocenter, plan.trial_depth)
   }
 
   can_move = from is not :outside_tables and are_comparable(start, start, picks)

@@ -55,7 +55,7 @@ spec fn is_table_of(grid: Grid, event: Event) -> Bool {
   any pick in event.picks { pick.phase == grid.phase }
 }
 
-spec fn covers(grid: Grid, depth: F64) -> Bool {
+pub spec fn covers(grid: Grid, depth: F64) -> Bool {
   grid.depths[0] <= depth <= grid.depths[grid.depths.size - 1]
 }
 
