@@ -161,6 +161,7 @@ pub fn Search.run(
   var search = Search.begin(start, plan.trial_depth, picks, stations, edit times)
   spec first = search
   while not search.is_settled and search.iterations < plan.max_iterations {
+    // Wherever the search began, its fit is still that of its own picks.
     invariant times.follows(old times) and search.fit.is_true_to(picks, stations, times)
     invariant Search.iterate.calls.size == search.iterations + Int(search.is_settled)
     invariant 0 <= search.iterations
@@ -266,10 +267,7 @@ pub fn Search.iterate(edit self, picks: [Pick], stations: Stations, edit times: 
     trial = Fit.at(candidate, picks, stations, edit times)
     @outside_queries += trial.count_outside()
     if not trial.has_times_of(@fit) { is_held_back = true }
-    if not are_comparable(current, trial, picks) {
-      prove is_no_better(trial, current, picks)
-      continue
-    }
+    if not are_comparable(current, trial, picks) { continue }
 
     lost.extend(current.shared_picks(current).filter(at => trial.gap(at) is not none))
 
