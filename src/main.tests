@@ -622,12 +622,14 @@ fn with_catalog(catalog: Str, scene: fn()) {
 
 const layered_inputs = "catalog stations testdata/layered"
 
-fn expect_true_location(out: Str) {
+// How many kilometers the first event ended from a location.
+fn error_in(out: Str, latitude: F64, longitude: F64, depth: F64) -> F64 {
   found =
     catalog.hypocenter_on(lines_of("{out}/catalog.txt")[0], "ev1") else panic("it's the first line")
-  level = found.place.route_to(Place { latitude: 35.6, longitude: -117.9 }).distance
-  expect level.hypot(found.depth - 13.0) < 0.05
+  found.place.route_to(Place { latitude, longitude }).distance.hypot(found.depth - depth)
 }
+
+fn expect_true_location(out: Str) { expect error_in(out, 35.6, -117.9, 13.0) < 0.05 }
 
 fn files_in(out: Str) -> List<Text?> {
   ["catalog.txt", "events.csv", "stations.csv", "picks.csv", "skipped_picks.csv"].map(
@@ -642,6 +644,24 @@ test "a trial depth avoids a false minimum, where a good pick would be rejected"
     expect_true_location("new")
     expect run_command("{layered_inputs} --out plain --max-residual 0.2")
       == CommandResult { stdout: "1 event: 1 relocated, 0 kept, 0 picks skipped, 1 rejected\n" }
+  })
+}
+
+// These were timed through testdata/layered, from 35.87 -117.57 2, on the hour.
+const shallow_picks: List<Text> = [
+  "RIDG P 05.715", "RIDG S 09.887", "COSO P 05.360", "COSO S 09.273", "TRON P 04.238",
+  "TRON S 07.332", "JAWB P 13.394", "JAWB S 23.173", "GARL P 09.740", "GARL S 16.851",
+]
+
+test "a trial depth doesn't spoil a shallow event that a plain run gets right" with scenarios {
+  (origin, limit, ending) =
+    each(("00.100Z", " --max-residual 0.2", ", 0 rejected"), ("00.050Z", "", ""))
+  with_catalog(event_from(1, "{origin} 35.87 -117.57 2", shallow_picks), () => {
+    expect run_command("{layered_inputs} --out new --trial-depth 10{limit}")
+      == CommandResult { stdout: "1 event: 1 relocated, 0 kept, 0 picks skipped{ending}\n" }
+    expect error_in("new", 35.87, -117.57, 2.0) < 0.05
+    expect run_command("{layered_inputs} --out plain{limit}").exit_code == 0
+    expect files_in("new") == files_in("plain")
   })
 }
 
