@@ -2,7 +2,7 @@ import sim
 import ./catalog { Event }
 import ./fake_library { CallLog, Calls, CrashingLibrary }
 import ./search { IterationLimit }
-import ./synthetic { half_space, hypocenter, network, picks_from }
+import ./synthetic { exact_picks, half_space, hypocenter, network, picks_from, tables_in }
 import ./tables { Tables }
 
 const every_station: List<Text> = ["FAR", "MID", "N", "E", "S", "W"]
@@ -205,4 +205,32 @@ test "however bad its picks are, no event ends up fitting worse" (
   revised =
     outcome_of(listed, picks, trial_depth: trial.map(km => F64(km))).new_hypocenter() else start
   expect plain_misfit(revised, picks) <= plain_misfit(start, picks)
+}
+
+type Offset = Int where -40 <= it <= 40
+type CrustDepth = Int where 0 <= it <= 20
+
+test "in a layered crust, no event fits worse with a trial depth than without one" (
+  east: Offset,
+  north: Offset,
+  depths: [CrustDepth; 3],
+  late_ms: i16,
+  max_iterations: IterationLimit?,
+) {
+  [true_depth, listed_depth, trial_depth] = depths
+  var times = tables_in("layered")
+  picks = exact_picks(hypocenter(F64(east), F64(north), F64(true_depth)), edit times)
+  listed = hypocenter(F64(east), F64(north + 1), F64(listed_depth), 1ms * Int(late_ms))
+  start = Fit.at(listed, picks, network(), edit times)
+
+  var plan = Plan { trial_depth: none, max_iterations: max_iterations else 100 }
+  without = relocate(:as_listed, start, picks, network(), edit times, plan)
+  plan.trial_depth = F64(trial_depth)
+  outcome = relocate(:as_listed, start, picks, network(), edit times, plan)
+
+  // The option only changes an event's fate for a strictly better fit.
+  if outcome.verdict != without.verdict or outcome.iterations != without.iterations {
+    (end, plain) = (outcome.revised(), without.revised())
+    expect end.misfit() < plain.misfit() and end.misfit_beside(plain) < plain.misfit_beside(end)
+  }
 }

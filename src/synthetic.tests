@@ -2,10 +2,13 @@
 import grants
 import ./catalog { Pick }
 import ./earth { Hypocenter, Place }
+import ./fit { Fit }
 import ./stations { Stations }
 import ./travel_times { TravelTimes }
 
-pub fn half_space() -> TravelTimes { TravelTimes.load(grants.readable("testdata/half_space")) }
+pub fn tables_in(name: Str) -> TravelTimes { TravelTimes.load(grants.readable("testdata/{name}")) }
+
+pub fn half_space() -> TravelTimes { tables_in("half_space") }
 
 // So many kilometers from the middle of the network.
 pub fn place(east: F64, north: F64) -> Place {
@@ -41,6 +44,20 @@ pub fn picks_from(truth: Hypocenter, codes: [Text] = ["MID", "N", "E", "S", "W"]
       travel = Duration.from_float_seconds(length / speed) else panic("it's a few seconds")
       picks.push(Pick { station: code, phase, time: truth.origin + travel, line: picks.size + 1 })
     }
+  }
+
+  picks
+}
+
+// The same picks, timed by the tables. Those that are outside them are left out.
+pub fn exact_picks(truth: Hypocenter, edit times: TravelTimes) -> List<Pick> {
+  rough = picks_from(truth)
+  fit = Fit.at(truth, rough, network(), edit times)
+  var picks = List<Pick>()
+  for at, pick in rough {
+    residual = fit.residual(at) else continue
+    error = Duration.from_float_seconds(residual) else panic("it's a few seconds")
+    picks.push(Pick { ..pick, time: pick.time - error })
   }
 
   picks

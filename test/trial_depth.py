@@ -3,12 +3,12 @@
 plain model of the rules. For each search, the model runs the program without the option, on a
 catalog that lists the event where that search should begin."""
 import math
+from operator import le, lt
 from survey import Survey, distance_between, read_catalog, read_csv, start, write
 
 TRIAL = 10
 LAYER = 5  # km of slow rock
 OUTSIDE = "it's outside the table's grid"
-WORSE = "the new location would have a larger sum of squared residuals"
 
 
 def layered_time(phase, distance, depth):
@@ -57,10 +57,11 @@ def sum_of_squares(residuals, positions):
     return sum(residuals[at] ** 2 for at in positions)
 
 
-def fits_no_worse(after, before):
+def sums_are(order, after, before):
+    """Compares the sums of squares over the picks that both have, and over all that each has."""
     shared = timed(before) & timed(after)
-    return (sum_of_squares(after, shared) <= sum_of_squares(before, shared)
-            and sum_of_squares(after, timed(after)) <= sum_of_squares(before, timed(before)))
+    return (order(sum_of_squares(after, shared), sum_of_squares(before, shared))
+            and order(sum_of_squares(after, timed(after)), sum_of_squares(before, timed(before))))
 
 
 # One event in ten already has a depth, which may be the trial depth.
@@ -70,12 +71,14 @@ results = relocate(depths, "out", "--trial-depth", str(TRIAL))
 listed = read_catalog("catalog.txt")
 twins = relocate(dict.fromkeys(depths, TRIAL), "twin")
 
-already_there, held_at_start, from_trial = [], [], []
+already_there, held_at_start, from_trial, improved = [], [], [], []
 for event, (hypocenter, picks) in listed.items():
     before, at_trial = (residuals_at(at, picks) for at in (hypocenter, (*hypocenter[:2], TRIAL, hypocenter[3])))
     end, row = results[event]
     after = residuals_at(end, picks)
-    assert fits_no_worse(after, before), event
+    plain_end, plain_row = plain[event]
+    without = residuals_at(plain_end, picks)
+    assert sums_are(le, after, before) and sums_are(le, after, without), event
     assert abs(float(row["ssr_before"]) - sum_of_squares(before, timed(before) & timed(after))) < 1e-6, event
     assert abs(float(row["moved_km"]) - math.hypot(distance_between(hypocenter, end), end[2] - hypocenter[2])) < 1e-3, event
 
@@ -84,18 +87,19 @@ for event, (hypocenter, picks) in listed.items():
         assert results[event] == plain[event], event
     elif not timed(before) <= timed(at_trial):
         held_at_start.append(event)
-        plain_end, plain_row = plain[event]
         outside = int(plain_row["outside_queries"]) + at_trial.count(OUTSIDE)
         assert (end, row) == (plain_end, plain_row | {"outside_queries": str(outside)}), event
     else:
         from_trial.append(event)
         twin_end, twin_row = twins[event]
         assert twin_row["status"] == "relocated", event
-        is_moved = fits_no_worse(residuals_at(twin_end, picks), before)
-        expected = (twin_end, "relocated", twin_row["reason"]) if is_moved else (hypocenter, "kept", WORSE)
-        assert (end, row["status"], row["reason"]) == expected, event
-        assert row["iterations"] == twin_row["iterations"], event
-        assert int(row["outside_queries"]) == int(twin_row["outside_queries"]) + before.count(OUTSIDE), event
+        at_twin = residuals_at(twin_end, picks)
+        stands = sums_are(le, at_twin, before) and sums_are(lt, at_twin, without)
+        improved += [event] * stands
+        expected_end, expected_row = (twins if stands else plain)[event]
+        assert end == expected_end, event
+        assert all(row[name] == expected_row[name] for name in ("status", "reason", "iterations")), event
+        assert int(row["outside_queries"]) == int(plain_row["outside_queries"]) + int(twin_row["outside_queries"]), event
 
 
 def far_off(found):
@@ -104,5 +108,5 @@ def far_off(found):
 
 
 print(f"of {len(from_trial)} depths, {far_off(plain)} are far off, and {far_off(results)} with a trial depth")
-assert min(map(len, (already_there, held_at_start, from_trial))) >= 10, "the survey is too easy"
+assert min(map(len, (already_there, held_at_start, improved, set(from_trial) - set(improved)))) >= 10, "the survey is too easy"
 assert far_off(plain) > 2_500 and far_off(results) < 600
