@@ -16,7 +16,7 @@ None.
 10. Every rejected pick is listed, and none is marked `keep`.
 11. Rejecting never leaves too few. Of the picks that have a time at the start, more than half remain, with five different pairs of station and phase from three stations.
 12. Without `--max-residual`, nothing is rejected, and each event is relocated once on all of its picks.
-13. `--trial-depth` only changes where a search begins. The event's start stays what it is, so rule 1 and the reports compare with that, and never with the trial depth.
+13. No relocation fits worse with `--trial-depth` than without it. The option only adds a second search. The event's start stays what it is, so rule 1 and the reports compare with that, and never with the trial depth.
 14. Without `--trial-depth`, every search begins at the start. An event whose start is already at the trial depth ends where it does without the option.
 
 ## Other rules
@@ -42,5 +42,5 @@ None.
 - A residual is compared with `--max-residual` before it's rounded for picks.csv, and one that equals the limit isn't over it.
 - A kept event's residuals are those at its start, so it can have rejected picks, or "residuals over the limit". A skipped pick can be rejected or cause that warning too, if it has a time at the result.
 - The library's failures are reported even if only a relocation that wasn't chosen met them, or only a trial depth that wasn't used.
-- Each relocation decides by its own picks whether it can begin at the trial depth, so a rejected pick doesn't hold it at the start. A pick that the library fails on there has lost its time too. One that has no time at the start has none to lose.
-- A search that began at the trial depth is always compared with the start, even after 0 iterations. If it ends worse, the event is kept, and isn't searched for again from its start. If it comes back to the start exactly, the event is relocated by 0 km. "No move lowers the sum of squared residuals" is only said of a search that began at the start.
+- Each relocation decides by its own picks whether it can search from the trial depth, so a rejected pick doesn't prevent that. A pick that the library fails on there has lost its time too. One that has no time at the start has none to lose.
+- The end from the trial depth is compared with the other search's result, which is the start if that search would keep the event. A tie goes to the search from the start.

@@ -11,8 +11,9 @@ import ./catalog { Catalog }
 import ./fields { BadLine }
 import ./grid { Grid }
 import ./rejection { ResidualLimit, solve_all }
+import ./relocation { Plan }
 import ./reports { Results, to_csv }
-import ./search { IterationLimit, Plan }
+import ./search { IterationLimit }
 import ./start { covers }
 import ./stations
 import ./travel_times { TravelTimes }

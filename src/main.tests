@@ -760,18 +760,18 @@ test "an event is kept if its trial depth leads to a worse place than its start"
     expect run_command("{layered_inputs} --out first").exit_code == 0
     expect run_command("first/catalog.txt stations testdata/layered --out new --trial-depth 0")
       == CommandResult { stdout: "1 event: 0 relocated, 1 kept, 0 picks skipped\n" }
-    expect verdicts_in("new")
-      == ["kept: the new location would have a larger sum of squared residuals"]
+    expect verdicts_in("new") == ["kept: no move lowers the sum of squared residuals"]
     expect read_file("new/catalog.txt") == read_file("first/catalog.txt")
   })
 }
 
-test "an event whose search comes back to its start is relocated by 0 km" with scenarios {
+test "an event is kept if its trial depth only leads back to its start" with scenarios {
   with_catalog(event_from(1, placeholder), () => {
     options = "stations testdata/layered --trial-depth 10 --out"
     expect run_command("catalog {options} first").exit_code == 0
     expect run_command("first/catalog.txt {options} new").exit_code == 0
-    expect verdicts_in("new") == ["relocated: "] and columns_of_first_event("new")[3] == "0.000"
+    expect verdicts_in("new") == ["kept: no move lowers the sum of squared residuals"]
+    expect columns_of_first_event("new")[3] == "0.000"
     expect read_file("new/catalog.txt") == read_file("first/catalog.txt")
   })
 }

@@ -2,10 +2,8 @@
 import ./catalog { Event, Pick }
 import ./fit { Fit, fit_stays_true }
 import ./least_squares { mean }
-import ./relocation { Outcome, outcome_stays_true, relocate }
-import ./search {
-  Plan, are_enough_pairs, are_enough_stations, has_five_different, has_three_different,
-}
+import ./relocation { Outcome, Plan, outcome_stays_true, relocate }
+import ./search { are_enough_pairs, are_enough_stations, has_five_different, has_three_different }
 import ./start { Start }
 import ./stations { Stations }
 import ./travel_times { TravelTimes }

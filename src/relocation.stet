@@ -2,12 +2,13 @@
 import ./catalog { Pick }
 import ./earth { Hypocenter }
 import ./fit { Fit, fit_stays_true, sum_of_squares }
-import ./search {
-  Plan, Search, are_comparable, depth_limits, is_at_trial_depth, share_enough_picks,
-}
+import ./search { IterationLimit, Search, are_comparable, depth_limits, share_enough_picks }
 import ./start { Start }
 import ./stations { Stations }
 import ./travel_times { TravelTimes }
+
+// Where a relocation's second search begins, if it has one, and how long each search may go on.
+pub data Plan { trial_depth: F64?, max_iterations: IterationLimit }
 
 // Why an event keeps its old location.
 pub table Reason  | message: Str {
@@ -93,6 +94,24 @@ spec fn fits_no_worse(end: Fit, start: Fit) -> Bool {
     and sum_of_squares(end, end, count) <= sum_of_squares(start, start, count)
 }
 
+spec fn fits_better(end: Fit, other: Fit) -> Bool {
+  count = other.readings.size
+  sum_of_squares(end, other, count) < sum_of_squares(other, end, count)
+    and sum_of_squares(end, end, count) < sum_of_squares(other, other, count)
+}
+
+// It's the start's epicenter and origin time, at a trial depth that isn't the start's own.
+spec fn is_at_trial_depth(at: Hypocenter, start: Hypocenter, trial_depth: F64?) -> Bool {
+  trial_depth is some(depth)
+    and depth != start.depth
+    and identical(at, Hypocenter { place: start.place, depth, origin: start.origin })
+}
+
+// Nothing differs but the count of queries outside a grid.
+spec fn Outcome.is_same_as(self, other: Outcome) -> Bool {
+  identical(self, Outcome { ..other, outside_queries: @outside_queries })
+}
+
 // Moves an event from its start, by these picks alone.
 pub fn relocate(
   from: Start,
@@ -109,26 +128,58 @@ pub fn relocate(
     identical(result.start, old start) and result.is_true_to(from, picks, stations, times)
   }
 
-  // An event with enough picks is searched for once, and the outcome has that search's results.
-  claim Search.run.calls.size <= 1
-  claim if succeeds and result.verdict is not :kept(:outside_tables | :too_few_picks) {
-    any Search.run(first, _, _, _, followed) returned search {
-      identical(first, result.start)
-        and identical(followed, plan)
-        and identical(search.fit, result.end)
-        and search.iterations == result.iterations
-        and search.outside_queries == result.outside_queries
-        and (result.verdict is :kept(:no_better_move))
-          == (search.iterations == 0 and not search.began_at_trial_depth)
-        and search.is_settled != result.ran_out_of_iterations
-        and result.is_held_back
-          == (search.is_held_back and result.verdict is :moved(_) | :kept(:no_better_move))
+  // The searches only differ in where they begin. The first begins at the start.
+  claim search_once.calls.size <= 2
+  claim before search_once(kind, listed, trial, given, _, _, limit) {
+    identical(kind, from)
+      and identical(listed, old start)
+      and identical(given, picks)
+      and limit == plan.max_iterations
+      and (trial is none) == (search_once.calls.size == 0)
+      and if trial is some(first) {
+        is_at_trial_depth(first.hypocenter, listed.hypocenter, plan.trial_depth)
+      } else {
+        true
+      }
+  }
+
+  // No relocation fits worse with a trial depth than without one.
+  claim if succeeds {
+    any search_once(_, _, trial, _, _, _, _) returned plain {
+      trial is none and (result.is_same_as(plain) or fits_better(result.revised(), plain.revised()))
     }
   }
 
-  // Any other event isn't searched for, even at the trial depth.
-  claim if succeeds and result.verdict is :kept(:outside_tables | :too_few_picks) {
-    identical(times, old times) and result.outside_queries == result.start.count_outside()
+  // If the event can't move, or has no other depth to go to, the first search is all that's done.
+  spec stays = from is :outside_tables
+    or not share_enough_picks(old start, old start, picks)
+    or plan.trial_depth is none
+    or plan.trial_depth == (old start).hypocenter.depth
+  claim if succeeds and stays {
+    search_once.calls.size == 1
+      and fit_at_depth.calls.size == 0
+      and any search_once(_, _, _, _, _, _, _) returned plain { identical(result, plain) }
+  }
+
+  // Otherwise the trial depth is tried and counted, and only a lost pick turns it down. Its search
+  // gives the outcome exactly if it beats the first.
+  claim if succeeds and not stays {
+    any search_once(_, _, nowhere, _, _, _, _) returned plain {
+      nowhere is none and any fit_at_depth(_, _, _, _, _) returned trial {
+        is_at_trial_depth(trial.hypocenter, plain.start.hypocenter, plan.trial_depth)
+          and trial.is_true_to(picks, stations, times)
+          and if trial.has_times_of(plain.start) {
+            any search_once(_, _, first, _, _, _, _) returned second {
+              identical(first, some(trial))
+                and result.is_same_as(if second.beats(plain) { second } else { plain })
+                and result.outside_queries == plain.outside_queries + second.outside_queries
+            }
+          } else {
+            result.is_same_as(plain)
+              and result.outside_queries == plain.outside_queries + trial.count_outside()
+          }
+      }
+    }
   }
 
   // Only the trial depth can move an event in no iterations.
@@ -136,9 +187,94 @@ pub fn relocate(
     is_at_trial_depth(end.hypocenter, result.start.hypocenter, plan.trial_depth)
   }
 
+  plain = search_once(from, start, none, picks, stations, edit times, plan.max_iterations)
+  depth = plan.trial_depth else return plain
+  can_move = plain.verdict is not :kept(:outside_tables | :too_few_picks)
+  if not can_move or depth == plain.start.hypocenter.depth { return plain }
+
+  spec earlier = times
+  trial = fit_at_depth(plain.start.hypocenter, depth, picks, stations, edit times)
+  proof outcome_stays_true(plain, from, picks, stations, earlier, times)
+  if not trial.has_times_of(plain.start) {
+    return Outcome { ..plain, outside_queries: plain.outside_queries + trial.count_outside() }
+  }
+
+  second = search_once(from, plain.start, trial, picks, stations, edit times, plan.max_iterations)
+  proof outcome_stays_true(plain, from, picks, stations, earlier, times)
+  outside_queries = plain.outside_queries + second.outside_queries
+  best = if second.beats(plain) { second } else { plain }
+  Outcome { ..best, outside_queries }
+}
+
+fn fit_at_depth(
+  start: Hypocenter,
+  depth: F64,
+  picks: [Pick],
+  stations: Stations,
+  edit times: TravelTimes,
+) -> Fit {
+  Fit.at(Hypocenter { ..start, depth }, picks, stations, edit times)
+}
+
+// It moves the event, to somewhere that fits strictly better than where the other leaves it.
+fn Outcome.beats(self, other: Outcome) -> Bool {
+  require @start.readings.size == other.start.readings.size
+
+  claim result == (@verdict is :moved(end) and fits_better(end, other.revised()))
+
+  :moved(end) = @verdict else return false
+  rival = other.revised()
+  end.misfit_beside(rival) < rival.misfit_beside(end) and end.misfit() < rival.misfit()
+}
+
+// Searches from `trial`, or else from the start, and judges the end against the start.
+fn search_once(
+  from: Start,
+  take start: Fit,
+  trial: Fit?,
+  picks: [Pick],
+  stations: Stations,
+  edit times: TravelTimes,
+  max_iterations: IterationLimit,
+) -> Outcome {
+  proved require start.is_true_to(picks, stations, times)
+  proved require if trial is some(first) {
+    first.is_true_to(picks, stations, times) and first.hypocenter.depth != start.hypocenter.depth
+  }
+
+  claim times.follows(old times)
+  claim if succeeds {
+    identical(result.start, old start) and result.is_true_to(from, picks, stations, times)
+  }
+
+  // An event with enough picks is searched for once, and the outcome has that search's results.
+  claim Search.run.calls.size <= 1
+  claim if succeeds and result.verdict is not :kept(:outside_tables | :too_few_picks) {
+    any Search.run(first, _, _, _, limit) returned search {
+      identical(first, trial else result.start)
+        and limit == max_iterations
+        and identical(search.fit, result.end)
+        and search.iterations == result.iterations
+        and search.outside_queries == result.outside_queries
+        and (result.verdict is :kept(:no_better_move)) == (search.iterations == 0 and trial is none)
+        and search.is_settled != result.ran_out_of_iterations
+        and result.is_held_back
+          == (search.is_held_back and result.verdict is :moved(_) | :kept(:no_better_move))
+    }
+  }
+
+  // Any other event isn't searched for.
+  claim if succeeds and result.verdict is :kept(:outside_tables | :too_few_picks) {
+    identical(times, old times) and result.outside_queries == result.start.count_outside()
+  }
+
+  claim if succeeds and result.iterations == 0 and result.verdict is :moved(end) {
+    identical(trial, some(end))
+  }
+
   can_move = from is not :outside_tables and are_comparable(start, start, picks)
   search = if can_move {
-    Search.run(start, picks, stations, edit times, plan)
+    Search.run(trial else start, picks, stations, edit times, max_iterations)
   } else {
     Search.from(start)
   }
@@ -147,7 +283,7 @@ pub fn relocate(
     :kept(:outside_tables)
   } else if not can_move {
     :kept(:too_few_picks)
-  } else if search.iterations == 0 and not search.began_at_trial_depth {
+  } else if search.iterations == 0 and trial is none {
     :kept(:no_better_move)
   } else {
     judge(start, search.fit, picks)

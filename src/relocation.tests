@@ -1,7 +1,6 @@
 import sim
 import ./catalog { Event }
 import ./fake_library { CallLog, Calls, CrashingLibrary }
-import ./search { IterationLimit }
 import ./synthetic { exact_picks, half_space, hypocenter, network, picks_from, tables_in }
 import ./tables { Tables }
 
@@ -130,14 +129,15 @@ test "a search that beats its trial depth still has to beat the start" {
   picks = picks_from(hypocenter(0.0, 0.0, 12.0))
   best = outcome_of(hypocenter(6.0, -5.0, 3.0, 1s), picks).revised().hypocenter
   outcome = outcome_of(best, picks, max_iterations: 1, trial_depth: 40.0)
-  expect outcome.iterations == 1 and outcome.verdict == :kept(:would_fit_worse)
+  expect outcome.iterations == 0 and outcome.verdict == :kept(:no_better_move)
 }
 
 test "a pick that has no time at the start doesn't keep a search from the trial depth" {
   // FAR's two picks are outside the grid at every depth.
   picks = picks_from(hypocenter(15.0, 0.0, 12.0), every_station)
   best = outcome_of(hypocenter(14.0, 1.0, 10.0), picks).revised().hypocenter
-  outcome = outcome_of(Hypocenter { ..best, depth: 0.0 }, picks, trial_depth: best.depth)
+  listed = Hypocenter { ..best, depth: 0.0 }
+  outcome = outcome_of(listed, picks, max_iterations: 1, trial_depth: best.depth)
   expect outcome.new_hypocenter() == best and outcome.iterations == 0
 }
 
@@ -146,9 +146,9 @@ test "the queries at the trial depth are counted once, and only if the event can
   (start, picks) =
     (hypocenter(15.0, 0.0, 5.0), picks_from(hypocenter(15.0, 0.0, 12.0), every_station))
   twin = outcome_of(Hypocenter { ..start, depth: 20.0 }, picks)
-  expect outcome_of(start, picks, trial_depth: 20.0).outside_queries == twin.outside_queries + 2
-
   plain = outcome_of(start, picks)
+  expect outcome_of(start, picks, trial_depth: 20.0).outside_queries
+    == plain.outside_queries + twin.outside_queries
   expect outcome_of(start, picks, trial_depth: 5.0).outside_queries == plain.outside_queries
   expect outcome_of(start, picks, trial_depth: 41.0).outside_queries == plain.outside_queries + 12
   expect outcome_of(start, picks[..5], trial_depth: 20.0).outside_queries == 2
@@ -233,4 +233,21 @@ test "in a layered crust, no event fits worse with a trial depth than without on
     (end, plain) = (outcome.revised(), without.revised())
     expect end.misfit() < plain.misfit() and end.misfit_beside(plain) < plain.misfit_beside(end)
   }
+}
+
+type Nearby = Int where -15 <= it <= 15
+type TableDepth = Int where 0 <= it <= 40
+
+test "a search from a trial depth is that of an event that starts there" (
+  offsets: [Nearby; 4],
+  depths: [TableDepth; 3],
+  seconds_late: Nearby,
+) {
+  picks = picks_from(hypocenter(F64(offsets[0]), F64(offsets[1]), F64(depths[0])))
+  listed = hypocenter(F64(offsets[2]), F64(offsets[3]), F64(depths[1]), 1s * seconds_late)
+  depth = F64(depths[2])
+  (plain, twin) = (outcome_of(listed, picks), outcome_of(Hypocenter { ..listed, depth }, picks))
+  expected = if twin.revised().misfit() < plain.revised().misfit() { twin } else { plain }
+  outcome = outcome_of(listed, picks, trial_depth: depth)
+  expect outcome.revised() == expected.revised() and outcome.iterations == expected.iterations
 }

@@ -29,7 +29,6 @@ const dampings = [1e-6, 1e-4, 1e-3, 1e-2, 0.1, 1.0, 10.0, 100.0]
 // better location.
 pub type Search {
   pub readonly fit: Fit,
-  pub readonly began_at_trial_depth: Bool = false,
   pub readonly iterations: Int = 0,
   pub readonly is_settled: Bool = false,
   pub readonly is_held_back: Bool = false,
@@ -40,74 +39,8 @@ pub type Search {
 
 pub type IterationLimit = Int where it >= 1
 
-// Where each of a run's searches begins, and how long it may go on.
-pub data Plan { trial_depth: F64?, max_iterations: IterationLimit }
-
 pub fn Search.from(start: Fit) -> Search {
   Search { fit: start, outside_queries: start.count_outside() }
-}
-
-// It's the start's epicenter and origin time, at a trial depth that isn't the start's own.
-pub spec fn is_at_trial_depth(at: Hypocenter, start: Hypocenter, trial_depth: F64?) -> Bool {
-  trial_depth is some(depth)
-    and depth != start.depth
-    and identical(at, Hypocenter { place: start.place, depth, origin: start.origin })
-}
-
-// Goes from the start to the trial depth, unless a pick would lose its travel time there.
-fn Search.begin(
-  start: Fit,
-  trial_depth: F64?,
-  picks: [Pick],
-  stations: Stations,
-  edit times: TravelTimes,
-) -> Search {
-  proved require start.is_true_to(picks, stations, times)
-
-  claim times.follows(old times)
-  claim if succeeds {
-    result.fit.is_true_to(picks, stations, times)
-      and result.iterations == 0
-      and not result.is_settled
-  }
-
-  claim if succeeds {
-    if result.began_at_trial_depth {
-      is_at_trial_depth(result.fit.hypocenter, start.hypocenter, trial_depth)
-        and result.fit.has_times_of(start)
-    } else {
-      identical(result.fit, start)
-    }
-  }
-
-  // With no other depth to go to, nothing is looked up and nothing changes.
-  spec stays = trial_depth is none or trial_depth == start.hypocenter.depth
-  claim if stays {
-    Fit.at never called and succeeds and identical(result, Search.from(start))
-  }
-
-  // Otherwise the trial depth is tried and counted, and only a lost pick turns it down.
-  claim if succeeds and not stays {
-    any Fit.at(place, _, _, _) returned trial {
-      is_at_trial_depth(place, start.hypocenter, trial_depth)
-        and trial.is_true_to(picks, stations, times)
-        and result.began_at_trial_depth == trial.has_times_of(start)
-        and result.outside_queries == start.count_outside() + trial.count_outside()
-    }
-  }
-
-  var search = Search.from(start)
-  depth = trial_depth else return search
-  if depth == start.hypocenter.depth { return search }
-
-  trial = Fit.at(Hypocenter { ..start.hypocenter, depth }, picks, stations, edit times)
-  search.outside_queries += trial.count_outside()
-  if trial.has_times_of(start) {
-    search.fit = trial
-    search.began_at_trial_depth = true
-  }
-
-  search
 }
 
 // Iterates until the residuals settle, or the limit is reached.
@@ -116,35 +49,15 @@ pub fn Search.run(
   picks: [Pick],
   stations: Stations,
   edit times: TravelTimes,
-  plan: Plan,
+  max_iterations: IterationLimit,
 ) -> Search {
   proved require start.is_true_to(picks, stations, times)
 
   claim times.follows(old times)
   claim if succeeds { result.fit.is_true_to(picks, stations, times) }
-  claim if succeeds and result.iterations == 0 {
-    if result.began_at_trial_depth {
-      is_at_trial_depth(result.fit.hypocenter, start.hypocenter, plan.trial_depth)
-    } else {
-      identical(result.fit, start)
-    }
-  }
-
-  // It begins once, by the plan's trial depth, and its first iteration goes on from there.
-  claim Search.begin.calls.size == 1
-  claim before Search.begin(from, depth, given, _, _) {
-    identical(from, start) and identical(depth, plan.trial_depth) and identical(given, picks)
-  }
-
+  claim if succeeds and result.iterations == 0 { identical(result.fit, start) }
   claim before Search.iterate(search, _, _, _) {
-    search.iterations > 0
-      or any Search.begin(_, _, _, _, _) returned first { identical(search, first) }
-  }
-
-  claim if succeeds {
-    any Search.begin(_, _, _, _, _) returned first {
-      result.began_at_trial_depth == first.began_at_trial_depth
-    }
+    search.iterations > 0 or identical(search, Search.from(start))
   }
 
   // No iteration is repeated or skipped. The one call that isn't counted finds that it has settled.
@@ -154,19 +67,17 @@ pub fn Search.run(
 
   claim if succeeds {
     Search.iterate.calls.size == result.iterations + Int(result.is_settled)
-      and 0 <= result.iterations <= plan.max_iterations
-      and result.is_settled == (result.iterations < plan.max_iterations)
+      and 0 <= result.iterations <= max_iterations
+      and result.is_settled == (result.iterations < max_iterations)
   }
 
-  var search = Search.begin(start, plan.trial_depth, picks, stations, edit times)
+  var search = Search.from(start)
   spec first = search
-  while not search.is_settled and search.iterations < plan.max_iterations {
-    // Wherever the search began, its fit is still that of its own picks.
+  while not search.is_settled and search.iterations < max_iterations {
     invariant times.follows(old times) and search.fit.is_true_to(picks, stations, times)
     invariant Search.iterate.calls.size == search.iterations + Int(search.is_settled)
     invariant 0 <= search.iterations
-      and search.iterations + Int(search.is_settled) <= plan.max_iterations
-    invariant search.began_at_trial_depth == first.began_at_trial_depth
+      and search.iterations + Int(search.is_settled) <= max_iterations
     invariant if search.iterations == 0 {
       identical(search.fit, first.fit) and (search.is_settled or identical(search, first))
     }
@@ -215,7 +126,6 @@ pub fn Search.iterate(edit self, picks: [Pick], stations: Stations, edit times: 
   proved require @fit.readings.size == picks.size
 
   claim times.follows(old times)
-  claim @began_at_trial_depth == old @began_at_trial_depth
 
   // Whatever the library does, an iteration is either finished and counted once, or leaves no mark.
   claim @iterations == old @iterations + 1

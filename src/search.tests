@@ -44,22 +44,6 @@ test "finds the true hypocenter, and every iteration fits better" (quake: Quake,
   expect_near(steps[steps.size - 1].fit.hypocenter, truth)
 }
 
-test "a search from a trial depth is that of an event that starts there" (
-  quake: Quake,
-  guess: Guess,
-  trial: StartDepth,
-) {
-  picks = picks_from(hypocenter(F64(quake.east), F64(quake.north), F64(quake.depth)))
-  listed = hypocenter(F64(guess.east), F64(guess.north), F64(guess.depth), 1s * guess.seconds_late)
-  var times = half_space()
-  start = Fit.at(listed, picks, network(), edit times)
-  plan = Plan { trial_depth: F64(trial), max_iterations: 100 }
-  search = Search.run(start, picks, network(), edit times, plan)
-  twin = settled_from(Hypocenter { ..listed, depth: F64(trial) }, picks)
-  expect search.fit == twin.fit and search.iterations == twin.iterations
-  expect search.began_at_trial_depth == (trial != guess.depth)
-}
-
 test "an event that's below the tables stops at their edge" {
   search = settled_from(hypocenter(3.0, 3.0, 20.0), picks_from(hypocenter(0.0, 0.0, 55.0)))
   expect search.fit.hypocenter.depth == 40.0 and search.outside_queries == 0

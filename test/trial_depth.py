@@ -109,4 +109,4 @@ def far_off(found):
 
 print(f"of {len(from_trial)} depths, {far_off(plain)} are far off, and {far_off(results)} with a trial depth")
 assert min(map(len, (already_there, held_at_start, improved, set(from_trial) - set(improved)))) >= 10, "the survey is too easy"
-assert far_off(plain) > 2_500 and far_off(results) < 600
+assert far_off(plain) > 2_500 and far_off(results) < 100
