@@ -810,6 +810,30 @@ test "any one table will do for the trial depth, even if no pick uses it" with s
   })
 }
 
+// These were timed through testdata/tenths and testdata/halves, whose depths are 0.1 and 0.5 km
+// apart, from 15 km below where the test lists them.
+const tenths_picks: List<Text> = [
+  "RIDG P 04.293", "RIDG S 07.359", "COSO P 08.287", "COSO S 14.207", "TRON P 08.935",
+  "TRON S 15.317", "JAWB P 06.522", "JAWB S 11.181", "GARL P 08.217", "GARL S 14.086",
+]
+
+const halves_picks: List<Text> = [
+  "RIDG P 03.005", "RIDG S 05.159", "COSO P 06.567", "COSO S 11.254", "TRON P 05.409",
+  "TRON S 09.271", "JAWB P 09.881", "JAWB S 16.939", "GARL P 07.313", "GARL S 12.537",
+]
+
+test "an event leaves a depth of 0 though the tables' depths are finely spaced" with scenarios {
+  (folder, latitude, longitude, picks) =
+    each(("tenths", 35.6, -117.9, tenths_picks), ("halves", 35.71, -117.68, halves_picks))
+  (limit, ending) = each((" --max-residual 0.2", ", 0 rejected"), ("", ""))
+  with_catalog(event_from(1, "00.000Z {latitude} {longitude} 0", picks), () => {
+    expect run_command("catalog stations testdata/{folder} --out new{limit}")
+      == CommandResult { stdout: "1 event: 1 relocated, 0 kept, 0 picks skipped{ending}\n" }
+    expect error_in("new", latitude, longitude, 15.0) < 0.2
+    expect verdicts_in("new") == ["relocated: "]
+  })
+}
+
 test "an impossible time is reported, and the results are still written" with scenarios {
   with_example(() => {
     sim.allow_panics(3)
