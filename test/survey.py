@@ -61,21 +61,22 @@ def parse_time(text):
 class Survey:
     """Writes catalog.txt, stations.txt and tables/ in the working folder."""
 
-    def __init__(self, event_count, malformed_rows, negative_times=(), stations_per_event=12, crust=ray_time):
+    def __init__(self, event_count, malformed_rows, negative_times=(), stations_per_event=12, crust=ray_time,
+                 depths=DEPTHS, decimals=4):
         """`malformed_rows` maps (phase, distance) to the text that replaces that row, and
         `negative_times` lists the (phase, distance, depth) of nodes whose sign is wrong. `crust`
-        gives the travel time for a phase, a distance and a depth."""
+        gives the travel time for a phase, a distance and a depth, which is rounded to `decimals`."""
         rng = random.Random(1)
-        self.malformed_rows = malformed_rows
+        self.malformed_rows, self.depths = malformed_rows, depths
         self.rows = {
-            phase: [[round(crust(phase, x, z), 4) for z in DEPTHS] for x in DISTANCES]
+            phase: [[round(crust(phase, x, z), decimals) for z in self.depths] for x in DISTANCES]
             for phase in "PS"
         }
         for phase, x, z in negative_times:
-            self.rows[phase][DISTANCES.index(x)][DEPTHS.index(z)] *= -1
+            self.rows[phase][DISTANCES.index(x)][self.depths.index(z)] *= -1
         os.makedirs("tables")
         for phase, rows in self.rows.items():
-            axes = [" ".join(map(str, axis)) for axis in (["distances"] + DISTANCES, ["depths"] + DEPTHS)]
+            axes = [" ".join(map(str, axis)) for axis in (["distances"] + DISTANCES, ["depths"] + self.depths)]
             write(f"tables/{phase}.tt", axes + [
                 malformed_rows.get((phase, x), " ".join(map(str, row))) for x, row in zip(DISTANCES, rows)
             ])
@@ -101,14 +102,14 @@ class Survey:
         """In seconds, or else the reason that there's none."""
         station, phase, arrival = pick
         x, z = distance_between(hypocenter, self.stations[station]), hypocenter[2]
-        if not (DISTANCES[0] <= x <= DISTANCES[-1] and DEPTHS[0] <= z <= DEPTHS[-1]):
+        if not (DISTANCES[0] <= x <= DISTANCES[-1] and self.depths[0] <= z <= self.depths[-1]):
             return "it's outside the table's grid"
         i = min(bisect.bisect_right(DISTANCES, x), len(DISTANCES) - 1) - 1
-        j = min(bisect.bisect_right(DEPTHS, z), len(DEPTHS) - 1) - 1
+        j = min(bisect.bisect_right(self.depths, z), len(self.depths) - 1) - 1
         if any((phase, node) in self.malformed_rows for node in DISTANCES[i:i + 2]):
             return "the library crashes on this part of the table"
         u = (x - DISTANCES[i]) / (DISTANCES[i + 1] - DISTANCES[i])
-        v = (z - DEPTHS[j]) / (DEPTHS[j + 1] - DEPTHS[j])
+        v = (z - self.depths[j]) / (self.depths[j + 1] - self.depths[j])
         near, far = self.rows[phase][i], self.rows[phase][i + 1]
         if min(near[j:j + 2] + far[j:j + 2]) < 0:
             return "the library gives an impossible time for this part of the table"
