@@ -34,6 +34,7 @@ None.
 - The 5 km that an event may be above its top allow a micrometer more, for rounding. An event above tables that share no depth has no top, so it's kept, with "its depth is outside the tables".
 - Depth stays within the range that's covered by every table that gives the event a travel time. An event that ends on that edge says so in events.csv.
 - The residuals have settled when no move that's tried lowers their sum of squares by 0.01%. An event that reaches the limit on iterations is still moved if it fits no worse, and says so.
+- A search tries jumps in depth if one of its tables has two depths under 1 km apart, or under 2 km while the event is above 2 km, or if a pick's time doesn't change with depth in its cell. Above 0 km, it first measures them from as far below 0 km. A jump that loses a pick is ignored, so it doesn't count as a move in the next two rules.
 - A pick that the moves of two iterations would take out of the tables no longer steers the search. It still counts in the final comparison and the reports.
 - An event "may have stopped short" in events.csv if it's left where its search settled, and a pick that has a travel time there no longer steers, or was lost by one of the last moves that were tried. It's still moved if it fits no worse.
 - A new location is rounded to 0.00001 degrees, a meter of depth and a millisecond before it's judged. Longitudes are read from -180 to 360, and new ones are written from -180 to 180, with times in UTC. If only the origin time moves, the place and depth keep their values. The trial depth isn't rounded, and an event that's relocated in 0 iterations has that depth, with its start's own epicenter and origin time.

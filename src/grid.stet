@@ -51,6 +51,13 @@ pub fn Grid.cell_at(self, distance: F64, depth: F64) -> CellIndex? {
   CellIndex { row: try bracket(@distances, distance), column: try bracket(@depths, depth) }
 }
 
+// The least distance between two of the depths.
+pub fn Grid.finest_depth_spacing(self) -> F64 {
+  var finest = F64.infinity()
+  for at in 1..@depths.size { finest = min(finest, @depths[at] - @depths[at - 1]) }
+  finest
+}
+
 // Whether the cells that begin at this row touch a malformed one.
 pub fn Grid.is_malformed_at(self, row: Size) -> Bool {
   @rows[row].is_empty() or @rows[row + 1].is_empty()

@@ -23,6 +23,16 @@ const max_losses = 2
 // An iteration tries each of these in turn, from nearly the full move to a very short one.
 const dampings = [1e-6, 1e-4, 1e-3, 1e-2, 0.1, 1.0, 10.0, 100.0]
 
+// A table's slopes are trusted if its depths are this many kilometers apart. They have to be
+// further apart for a shallow event.
+const min_deep_spacing = 1.0
+const min_shallow_spacing = 2.0
+const shallow = 2.0
+
+// Where the slopes can't be trusted, it then tries these changes of depth, in kilometers. Those
+// that go down come first, since a table that reaches above 0 km may mirror the depths below.
+const depth_jumps = [16.0, 8.0, 4.0, 2.0, 1.0, 0.5, 0.25, 0.125, -0.125, -0.25, -0.5, -1.0]
+
 // `fit` is where the last finished iteration left the event. `outside_queries` counts the queries
 // that were outside a grid, at the start and at every location that was tried. `is_held_back` says
 // that it settled without judging every move on all of the fit's picks, so there may be a far
@@ -142,20 +152,25 @@ pub fn Search.iterate(edit self, picks: [Pick], stations: Stations, edit times: 
   }
 
   // The search only settles once every candidate has been tried, and none is better.
-  spec places = candidates(steering, (old times).grids)
-  claim before Fit.at(place, _, _, _) {
-    Fit.at.calls.size < places.size and identical(place, places[Fit.at.calls.size])
+  spec proposed = candidates(steering, (old times).grids)
+  claim before Candidate.fit(candidate, _, _, _, _, _) {
+    Candidate.fit.calls.size < proposed.size
+      and identical(candidate, proposed[Candidate.fit.calls.size])
   }
 
   claim if succeeds and @iterations == old @iterations {
-    Fit.at.calls.size == places.size
-      and every Fit.at(_, _, _, _) returned trial { is_no_better(trial, steering, picks) }
+    Candidate.fit.calls.size == proposed.size
+      and every Candidate.fit(_, _, _, _, _, _) returned found {
+        if found is some(trial) { is_no_better(trial, steering, picks) }
+      }
   }
 
   // Unless it's held back, each of those was judged on every pick that has a travel time.
   claim if succeeds and @iterations == old @iterations and not @is_held_back {
     steering.has_times_of(@fit)
-      and every Fit.at(_, _, _, _) returned trial { trial.has_times_of(@fit) }
+      and every Candidate.fit(_, _, _, _, _, _) returned found {
+        if found is some(trial) { trial.has_times_of(@fit) }
+      }
   }
 
   // Every query outside a grid is counted, even at a location that's turned down.
@@ -166,16 +181,20 @@ pub fn Search.iterate(edit self, picks: [Pick], stations: Stations, edit times: 
   var better: Fit? = none, lost = Set<Size>()
   var is_held_back = not current.has_times_of(@fit)
   for number, candidate in candidates(current, times.grids) {
-    invariant times.follows(old times) and better is none and Fit.at.calls.size == number
-    invariant every Fit.at(_, _, _, _) returned trial { is_no_better(trial, current, picks) }
+    invariant times.follows(old times) and better is none and Candidate.fit.calls.size == number
+    invariant every Candidate.fit(_, _, _, _, _, _) returned found {
+      if found is some(trial) { is_no_better(trial, current, picks) }
+    }
+
     invariant is_held_back
       or (current.has_times_of(@fit)
-        and every Fit.at(_, _, _, _) returned trial {
-          trial.readings.size == picks.size and trial.has_times_of(@fit)
+        and every Candidate.fit(_, _, _, _, _, _) returned found {
+          if found is some(trial) {
+            trial.readings.size == picks.size and trial.has_times_of(@fit)
+          }
         })
 
-    trial = Fit.at(candidate, picks, stations, edit times)
-    @outside_queries += trial.count_outside()
+    trial = candidate.fit(current, picks, stations, edit times, edit @outside_queries) else continue
     if not trial.has_times_of(@fit) { is_held_back = true }
     if not are_comparable(current, trial, picks) { continue }
 
@@ -333,25 +352,97 @@ pub fn depth_limits(fit: Fit, grids: [Grid]) -> (F64, F64) {
   (top, bottom)
 }
 
+// A step follows the slopes. A jump goes straight up or down, and then finds its epicenter there.
+type Candidate = step(Hypocenter) | jump(Hypocenter)
+
+// Returns none for a jump that loses a pick. It's a blind guess, so that's no sign that the pick is
+// on an edge, or that the search is held back.
+fn Candidate.fit(
+  self,
+  current: Fit,
+  picks: [Pick],
+  stations: Stations,
+  edit times: TravelTimes,
+  edit outside_queries: Int,
+) -> Fit? {
+  proved require current.readings.size == picks.size
+
+  claim times.follows(old times)
+  claim if succeeds and result is some(trial) { trial.is_true_to(picks, stations, times) }
+  claim if succeeds and self is :step(place) {
+    result is some(trial) and identical(trial.hypocenter, place)
+  }
+
+  claim if succeeds and result is none {
+    any Fit.at(_, _, _, _) returned trial {
+      trial.readings.size == picks.size and not trial.has_times_of(current)
+    }
+  }
+
+  claim outside_queries
+    == old outside_queries + Fit.at.calls.sum(call => call.result?.count_outside() else 0)
+
+  place = match self {
+    :step(place) | :jump(place) => place
+  }
+
+  landing = Fit.at(place, picks, stations, edit times)
+  outside_queries += landing.count_outside()
+  if self is :step(_) { return landing }
+  if not landing.has_times_of(current) { return none }
+
+  equations = NormalEquations.of(landing.without(at => current.gap(at) is not none).equations())
+  move = equations.solve(dampings[0], 0.0, 0.0) else return landing
+  trial = Fit.at(moved(place, move, place.depth, place.depth), picks, stations, edit times)
+  outside_queries += trial.count_outside()
+  if trial.has_times_of(current) { trial } else { none }
+}
+
 // The places to try, best first. They all have the old origin time.
-fn candidates(fit: Fit, grids: [Grid]) -> List<Hypocenter> {
+fn candidates(fit: Fit, grids: [Grid]) -> List<Candidate> {
   equations = NormalEquations.of(fit.equations())
   (top, bottom) = depth_limits(fit, grids)
   depth = fit.hypocenter.depth
 
   // A table's slope jumps at each depth node, and no move that changes the depth may get past that.
   // So the later candidates hold the depth still.
-  var found = List<Hypocenter>()
+  var found = List<Candidate>()
   for (min_down, max_down) in [(top - depth, bottom - depth), (0.0, 0.0)] {
     for damping in dampings {
       move = equations.solve(damping, min_down, max_down) else continue
-      found.push_unique(moved(fit.hypocenter, move, top, bottom))
+      found.push_unique(:step(moved(fit.hypocenter, move, top, bottom)))
     }
   }
 
   // Staying put loses no picks, so the origin time can always be improved by itself.
-  found.push_unique(fit.hypocenter)
+  found.push_unique(:step(fit.hypocenter))
+
+  if not has_doubtful_slopes(fit, grids) { return found }
+
+  // An event that's above 0 km may have been led to the mirror image of where it belongs.
+  for base in [depth.abs(), depth] {
+    for jump in depth_jumps {
+      move = Vector { east: 0.0, north: 0.0, down: base + jump - depth }
+      place = moved(fit.hypocenter, move, top, bottom)
+      if place.depth != depth { found.push_unique(:jump(place)) }
+    }
+  }
+
   found
+}
+
+// A slope comes from the rounded times at two neighboring depths. The closer those are, the more of
+// it is rounding, until there's none at all. It's worst near 0 km, where the true slope is least.
+fn has_doubtful_slopes(fit: Fit, grids: [Grid]) -> Bool {
+  min_spacing = if fit.hypocenter.depth < shallow { min_shallow_spacing } else { min_deep_spacing }
+  var used = List<Size>()
+  for reading in fit.readings {
+    :ray(ray) = reading.prediction else continue
+    if ray.gradient.down == 0.0 { return true }
+    used.push_unique(ray.table)
+  }
+
+  used.any(table => grids[table].finest_depth_spacing() < min_spacing)
 }
 
 // A location is rounded to about a meter before it's tried, and not when it's written, so that the

@@ -1,6 +1,6 @@
 import sim
-import ./fake_library { CallLog, Calls, CrashingLibrary }
-import ./synthetic { half_space, hypocenter, network, picks_from }
+import ./fake_library { CallLog, Calls, CrashingLibrary, LyingLibrary }
+import ./synthetic { exact_picks, half_space, hypocenter, network, picks_from, tables_in }
 import ./tables { Query, Tables }
 
 // The search as it starts, and after each call of `iterate`.
@@ -65,11 +65,27 @@ test "the moves that change depth are followed by some that hold it still" {
   var times = half_space()
   picks = picks_from(hypocenter(0.0, 0.0, 25.0))
   start = Fit.at(hypocenter(4.0, 3.0, 10.0), picks, network(), edit times)
-  places = candidates(start, times.grids)
+  places = candidates(start, times.grids).map(next => {
+    :step(place) = next else panic("these tables are too coarse for jumps")
+    place
+  })
+
   expect places[0].depth > 15.0
   expect places.any(
     next => next.depth == 10.0 and next.place.route_to(start.hypocenter.place).distance > 2.0
   )
+}
+
+test "a jump into damage doesn't hold a search back" with CallLog = Calls {} {
+  with Tables = LyingLibrary { lie: :no_time, near: 25.0, top: 12.0 } {
+    var times = tables_in("tenths")
+    truth = hypocenter(2.0, 0.0, 9.0)
+    picks = exact_picks(truth, edit times)
+    start = Fit.at(hypocenter(2.0, 0.0, 8.0), picks, network(), edit times)
+    search = Search.run(start, picks, network(), edit times, 100)
+    expect_near(search.fit.hypocenter, truth)
+    expect not times.damage_report().is_empty() and not search.is_held_back
+  }
 }
 
 test "a pick that leaves the grid is counted, and doesn't hold the event back" {
