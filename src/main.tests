@@ -510,6 +510,41 @@ test "an event that's right without its wrong pick is kept" with scenarios {
   })
 }
 
+// These were timed from 35.28 -117.22 10, but AFAR P is five seconds late. It's just outside the
+// grid from where the event is listed.
+fn event_with_wrong_pick_outside() -> Text {
+  event_from(1, "00.000Z 35.31 -117.24 10", [
+    "RIDG P 09.415", "RIDG S 16.139", "TRON P 09.506", "TRON S 16.296", "JAWB P 13.126",
+    "JAWB S 22.502", "GARL P 04.362", "GARL S 07.477", "AFAR P 38.099",
+  ])
+}
+
+test "a wrong pick that's just outside the grid at the start is the one to go" with scenarios {
+  with_catalog(event_with_wrong_pick_outside(), () => {
+    expect run_command("{inputs} --out new --max-residual 0.3")
+      == CommandResult { stdout: "1 event: 1 relocated, 0 kept, 0 picks skipped, 1 rejected\n" }
+    expect rejected_in("new") == ["ev1 AFAR P 10"]
+    found =
+      catalog.hypocenter_on(lines_of("new/catalog.txt")[0], "ev1") else panic("it's the first line")
+    expect found.place.route_to(Place { latitude: 35.28, longitude: -117.22 }).distance < 0.1
+  })
+}
+
+test "if that pick is marked keep, no good one goes in its place" with scenarios {
+  with_catalog(event_with_wrong_pick_outside().replace("38.099Z", "38.099Z keep"), () => {
+    expect run_command("{inputs} --out new --max-residual 0.3")
+      == CommandResult { stdout: "1 event: 0 relocated, 1 kept, 1 pick skipped, 0 rejected\n" }
+    expect verdicts_in("new") == [
+      "kept: the new location would have a larger sum of squared residuals; it has residuals over the limit",
+    ]
+
+    // The reports and the warning still go by the start, where no residual is over two seconds.
+    expect run_command("{inputs} --out loose --max-residual 2").exit_code == 0
+    expect run_command("{inputs} --out plain").exit_code == 0
+    expect files_in("loose") == files_in("plain")
+  })
+}
+
 test "the warning about residuals comes just before the note about the top" with scenarios {
   with_example(() => {
     write_file("catalog", event_at(1, "-1", three_picks))
