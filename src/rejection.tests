@@ -1,4 +1,5 @@
 import ./earth { Hypocenter }
+import ./search { Search }
 import ./synthetic { half_space, hypocenter, network, picks_from }
 
 const every_station: List<Text> = ["FAR", "MID", "N", "E", "S", "W"]
@@ -130,4 +131,35 @@ test "however bad its picks are, an event ends where it would without the reject
     and solution.outcome.iterations == twin.outcome.iterations
   expect solution.revised.hypocenter == twin.revised.hypocenter
   expect solution.rejected.is_empty() or solution.outcome.verdict != :kept(:too_few_picks)
+}
+
+type Beyond = Int where 3 <= it <= 12
+type ErrorSeconds = Int where 2 <= it <= 60
+
+test "a wrong pick that's outside the grid at the start goes, and no good one does" (
+  east: Beyond,
+  north: Offset,
+  error: ErrorSeconds,
+  is_early: Bool,
+  is_s: Bool,
+) {
+  // FAR is 2 km inside the grid from the true location.
+  var picks = picks_from(truth(), every_station)
+  _ = picks.remove(if is_s { 0 } else { 1 })
+  picks[0].time += 1s * if is_early { -error } else { error }
+  listed = hypocenter(F64(east), F64(north), 12.0)
+  solution = solution_of(listed, picks, 0.3)
+  expect solution.start.gap(0) == :outside_grid
+
+  // It can pull the search so far that three good picks have larger residuals. Only those are
+  // tried.
+  var times = half_space()
+  end = Search.run(solution.start, picks, network(), edit times, 100).fit
+  wrong = end.residual(0) else panic("the search brings it into the grid")
+  if end.equations().count(row => row.residual.abs() > wrong.abs()) < 3 {
+    expect solution.rejected == [0]
+    expect solution.revised.hypocenter.place.route_to(truth().place).distance < 0.5
+  } else {
+    expect solution.rejected[0] != 0
+  }
 }

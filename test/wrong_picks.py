@@ -11,6 +11,7 @@ from survey import Survey, distance_between, read_catalog, read_csv, start, writ
 
 LIMIT = 0.3
 OUTSIDE = "it's outside the table's grid"
+WORSE = "the new location would have a larger sum of squared residuals"
 survey = Survey(10_000, malformed_rows={("P", 30): "5.7 5.8"}, negative_times=[("S", 90, 10)])
 with open("catalog.txt") as file:
     event_lines = {line.split()[1]: line.strip() for line in file if line.startswith("event")}
@@ -43,6 +44,7 @@ class Relocation:
         self.event, self.rejected, self.hypocenter, self.row = event, rejected, hypocenter, row
         self.residuals = residuals_at(hypocenter, event)
         self.sizes = {at: abs(residual) for at, residual in self.residuals.items() if at not in rejected}
+        self.evidence = self.sizes
 
     def rms(self):
         return math.sqrt(statistics.fmean(size**2 for size in self.sizes.values()))
@@ -53,16 +55,17 @@ class Relocation:
                 and len({pick[0] for pick in others}) >= 3 and len(others) > len(before[self.event]) / 2)
 
     def to_try(self):
-        if not any(size > LIMIT and self.can_go(at) for at, size in self.sizes.items()):
+        if not any(size > LIMIT and self.can_go(at) for at, size in self.evidence.items()):
             return []
-        return sorted(filter(self.can_go, self.sizes), key=lambda at: (-self.sizes[at], at))[:3]
+        return sorted(filter(self.can_go, self.evidence), key=lambda at: (-self.evidence[at], at))[:3]
 
 
-def relocate(jobs, out):
+def run_jobs(jobs, out, late=timedelta()):
     """Each job is an event, and the positions of the picks to leave out."""
     lines = []
     for n, (event, rejected) in enumerate(jobs):
-        lines.append(event_lines[event].replace(event, f"job{n}", 1))
+        origin = f"{listed[event][3] + late:%Y-%m-%dT%H:%M:%S.%fZ}"
+        lines.append(" ".join(["event", f"job{n}", origin, *event_lines[event].split()[3:]]))
         lines += [line for at, line in enumerate(pick_lines[event]) if at not in rejected]
     write("catalog.txt", lines)
     run = start(out)
@@ -70,6 +73,19 @@ def relocate(jobs, out):
     assert run.returncode in (0, 1), run.returncode
     ends = read_catalog(f"{out}/catalog.txt").values()
     return [Relocation(*job, end[0], row) for job, end, row in zip(jobs, ends, read_csv(f"{out}/events.csv"))]
+
+
+def relocate(jobs, out):
+    found = run_jobs(jobs, out)
+
+    # No report gives a location that would fit worse. A start that's an hour late is sure to be
+    # beaten, and leads there too, though now and then by other moves.
+    kept = [result for result in found if result.row["reason"].startswith(WORSE)]
+    twins = run_jobs([(result.event, result.rejected) for result in kept], f"{out}_late", timedelta(hours=1))
+    for result, twin in zip(kept, twins, strict=True):
+        assert twin.row["status"] == "relocated", result.event
+        result.evidence = twin.sizes
+    return found
 
 
 before = {event: residuals_at(listed[event], event) for event in picks}
