@@ -41,7 +41,7 @@ None.
 - `outside_queries` counts the start and every location that was tried, in each of an event's relocations and for that relocation's picks. The trial depth is such a location even if the search can't begin there, but it isn't tried for an event that can't move or already starts there. It also counts each rejected pick that's outside the grid at the revised location. skipped_picks.csv lists only the start and the revised location.
 - `keep` has to be in lower case, and not in a comment.
 - A residual is compared with `--max-residual` before it's rounded for picks.csv, and one that equals the limit isn't over it.
-- A kept event's residuals are those at its start, so it can have rejected picks, or "residuals over the limit". A skipped pick can be rejected or cause that warning too, if it has a time at the result.
+- A kept event can have rejected picks, or "residuals over the limit". A pick that has no time at the start can be rejected or cause that warning too, if it has one at the location whose residuals decide that.
 - The library's failures are reported even if only a relocation that wasn't chosen met them, or only a trial depth that wasn't used.
 - Each relocation decides by its own picks whether it can search from the trial depth, so a rejected pick doesn't prevent that. A pick that the library fails on there has lost its time too. One that has no time at the start has none to lose.
 - The end from the trial depth is compared with the other search's result, which is the start if that search would keep the event. A tie goes to the search from the start.

@@ -204,7 +204,7 @@ proof fn attempt_stays_true(
   )
 }
 
-// A pick's position, and the size of its residual at the result.
+// A pick's position, and the size of its residual.
 data Suspect { at: Size, seconds: F64 }
 
 spec fn was_relocated_on(picks: [Pick], outcome: Outcome, plan: Plan) -> Bool {
@@ -250,7 +250,7 @@ fn solve(
   start = Fit.at(from.hypocenter(event), picks, stations, edit times)
   var best = relocate_without([], from, start, picks, stations, edit times, plan)
   var outside_queries = best.outcome.outside_queries
-  while best.exceeds(max_residual) {
+  while best.exceeds(best.outcome.evidence(), max_residual) {
     invariant times.follows(old times) and start.is_true_to(picks, stations, times)
     invariant best.is_true_to(from, start, picks, stations, times)
     invariant may_reject(best.rejected, start, picks) and best.was_made(picks, plan)
@@ -290,7 +290,7 @@ fn solve(
   }
 
   Solution {
-    has_residuals_over_limit: best.exceeds(max_residual),
+    has_residuals_over_limit: best.exceeds(best.outcome.revised(), max_residual),
     outcome: take best.outcome,
     start,
     revised,
@@ -303,8 +303,8 @@ fn Suspect.exceeds(self, max_residual: ResidualLimit?) -> Bool {
   max_residual is some(limit) and @seconds > limit
 }
 
-fn Attempt.exceeds(self, max_residual: ResidualLimit?) -> Bool {
-  @suspects().any(suspect => suspect.exceeds(max_residual))
+fn Attempt.exceeds(self, fit: Fit, max_residual: ResidualLimit?) -> Bool {
+  @suspects(fit).any(suspect => suspect.exceeds(max_residual))
 }
 
 // The relocation isn't given the rejected picks at all, so they can have no say in it.
@@ -351,11 +351,11 @@ fn positions_except(rejected: [Size], count: Size) -> List<Size> {
   remaining
 }
 
-// The remaining picks that have a residual at the result, in the catalog's order.
-fn Attempt.suspects(self) -> List<Suspect> {
+// The remaining picks that have a residual in one of the outcome's fits, in the catalog's order.
+fn Attempt.suspects(self, fit: Fit) -> List<Suspect> {
   var found = List<Suspect>()
   for number, at in @remaining {
-    residual = @outcome.revised().residual(number) else continue
+    residual = fit.residual(number) else continue
     found.push(Suspect { at, seconds: residual.abs() })
   }
 
@@ -369,7 +369,7 @@ fn Attempt.worst_that_can_go(self, start: Fit, picks: [Pick]) -> List<Suspect> {
   claim every suspect in result { may_reject(@rejected + [suspect.at], start, picks) }
 
   var worst = List<Suspect>()
-  for suspect in @suspects().sorted_by(suspect => -suspect.seconds) {
+  for suspect in @suspects(@outcome.evidence()).sorted_by(suspect => -suspect.seconds) {
     if picks[suspect.at].is_vouched_for { continue }
     if leaves_enough((copy @rejected) + [suspect.at], start, picks) { worst.push(suspect) }
     if worst.size == max_suspects { break }
@@ -404,8 +404,8 @@ fn leaves_enough(rejected: [Int], start: Fit, picks: [Pick]) -> Bool {
 // The squares are added in order of size. Otherwise rounding would break the tie between two copies
 // of one pick.
 fn Attempt.rms(self) -> F64 {
-  mean(@suspects().map(suspect => suspect.seconds * suspect.seconds).sorted_by(square => square))
-    .sqrt()
+  squares = @suspects(@outcome.revised()).map(suspect => suspect.seconds * suspect.seconds)
+  mean(squares.sorted_by(square => square)).sqrt()
 }
 
 // The fit at the result, with the rejected picks put back for the reports.

@@ -21,10 +21,12 @@ pub table Reason  | message: Str {
 
 pub type Verdict = moved(Fit) | kept(Reason)
 
-// `end` is where the search ended, whether or not the event was moved there.
+// `end` is where the search ended, whether or not the event was moved there. `worse_end` keeps
+// it for rejecting, if it was turned down for its fit.
 pub type Outcome {
   pub readonly start: Fit,
   end: ProofOnly<Fit>,
+  worse_end: Fit?,
   pub readonly verdict: Verdict,
   pub readonly iterations: Int,
   pub readonly outside_queries: Int,
@@ -34,6 +36,11 @@ pub type Outcome {
   pub readonly started_at_top: Bool,
 }
   claim if @verdict is :moved(end) { fits_no_worse(end, @start) }
+  claim if @verdict is :kept(:would_fit_worse) {
+    @worse_end is some(end) and identical(end, @end)
+  } else {
+    @worse_end is none
+  }
 
 // The outcome is that of these picks, and its verdict gives the true reason.
 pub spec fn Outcome.is_true_to(
@@ -294,6 +301,7 @@ fn search_once(
   Outcome {
     start,
     end: proof_only(search.fit),
+    worse_end: if verdict is :kept(:would_fit_worse) { search.fit } else { none },
     is_held_back: search.is_held_back and verdict is :moved(_) | :kept(:no_better_move),
     is_at_depth_limit: verdict is :moved(_) and (depth == top or depth == bottom),
     started_at_top: from is :at_top(_),
@@ -321,6 +329,18 @@ fn judge(start: Fit, end: Fit, picks: [Pick]) -> Verdict {
 // The fit of the new location, or of the start if the event is kept.
 pub fn Outcome.revised(self) -> read Fit {
   if @verdict is :moved(fit) { fit } else { @start }
+}
+
+// The fit whose residuals show which picks may be wrong. A pick that makes the new location fit
+// worse may have no residual at the start, where the good ones have large ones.
+pub fn Outcome.evidence(self) -> read Fit {
+  claim if @verdict is :kept(:would_fit_worse) {
+    identical(result, @end)
+  } else {
+    identical(result, @revised())
+  }
+
+  if @worse_end is some(end) { end } else { @revised() }
 }
 
 pub fn Outcome.new_hypocenter(self) -> Hypocenter? {
