@@ -384,6 +384,33 @@ test "a repeat of one of four different picks still counts in the reports" with 
   })
 }
 
+test "two codes at one site count as one station, but each has its row" with scenarios {
+  with_example(() => {
+    listed = "00.300Z 35.6 -117.93 10"
+    two_sites: List<Text> = [
+      "RIDG P 04.872", "RIDG S 08.352", "RID2 P 04.872", "RID2 S 08.352", "TRON P 09.366",
+      "TRON S 16.055",
+    ]
+    write_file("stations", concat([example_stations, "RID2 35.620 -117.670\n"]))
+    write_file(
+      "catalog",
+      event_from(1, listed, two_sites)
+        + event_from(2, listed, [
+          "RIDG P 04.872", "RID2 P 04.872", "TRON P 09.366", "COSO P 06.850",
+        ])
+        + event_from(3, listed, [
+          "RIDG P 04.872", "RID2 S 08.352", "TRON P 09.366", "COSO P 06.850",
+        ]),
+    )
+    expect run_command("{inputs} --out new")
+      == CommandResult { stdout: "3 events: 1 relocated, 2 kept, 0 picks skipped\n" }
+    too_few = "kept: it needs travel times for 4 picks from 3 stations"
+    expect verdicts_in("new") == [too_few, too_few, "relocated: "]
+    rows = lines_of("new/stations.csv")
+    expect rows[1].starts_with("RIDG,4,0,") and rows[8].starts_with("RID2,4,0,")
+  })
+}
+
 // These were timed from 35.70 -117.55 8, on the hour.
 const ten_picks: List<Text> = [
   "RIDG P 02.743", "RIDG S 04.703", "COSO P 07.239", "COSO S 12.409", "TRON P 03.323",
