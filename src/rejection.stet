@@ -57,7 +57,7 @@ pub spec fn Solution.is_true_to(
   identical(@start.hypocenter, from.hypocenter(event))
     and @start.is_true_to(picks, stations, times)
     and @revised.is_true_to(picks, stations, times)
-    and may_reject(@rejected, @start, picks)
+    and may_reject(@rejected, @start, picks, stations)
     and @outcome.is_true_to(from, picks_at(remaining, picks), stations, times)
     and is_part_of(@outcome.start, @start, remaining)
     and if @outcome.verdict is :moved(end) {
@@ -68,21 +68,21 @@ pub spec fn Solution.is_true_to(
 }
 
 // None of them is marked `keep`, and they don't leave too few.
-spec fn may_reject(rejected: [Int], start: Fit, picks: [Pick]) -> Bool {
+spec fn may_reject(rejected: [Int], start: Fit, picks: [Pick], stations: Stations) -> Bool {
   opaque
   (every at in rejected { 0 <= at < picks.size and not picks[at].is_vouched_for })
-    and (rejected.is_empty() or has_enough_without(rejected, start, picks))
+    and (rejected.is_empty() or has_enough_without(rejected, start, picks, stations))
 }
 
 // Of the picks that have a time at the start, more than half are left, with five different pairs of
-// station and phase from three stations.
-spec fn has_enough_without(rejected: [Int], start: Fit, picks: [Pick]) -> Bool {
+// site and phase from three sites.
+spec fn has_enough_without(rejected: [Int], start: Fit, picks: [Pick], stations: Stations) -> Bool {
   opaque
   timed = range_list(0, picks.size).filter(at => start.has_time(at))
   left = timed.filter(at => not rejected.has(at))
   left.size * 2 > timed.size
-    and has_five_different(left.map(at => (picks[at].station.bytes, picks[at].phase.bytes)))
-    and has_three_different(left.map(at => picks[at].station.bytes))
+    and has_five_different(left.map(at => (stations.get(picks[at].station), picks[at].phase.bytes)))
+    and has_three_different(left.map(at => stations.get(picks[at].station)))
 }
 
 proof fn solution_stays_true(
@@ -253,9 +253,9 @@ fn solve(
   while best.exceeds(best.outcome.evidence(), max_residual) {
     invariant times.follows(old times) and start.is_true_to(picks, stations, times)
     invariant best.is_true_to(from, start, picks, stations, times)
-    invariant may_reject(best.rejected, start, picks) and best.was_made(picks, plan)
+    invariant may_reject(best.rejected, start, picks, stations) and best.was_made(picks, plan)
 
-    suspects = best.worst_that_can_go(start, picks)
+    suspects = best.worst_that_can_go(start, picks, stations)
     if not suspects.any(suspect => suspect.exceeds(max_residual)) { break }
 
     // They're tried in the catalog's order, since `min_by` gives a tie to the first.
@@ -266,7 +266,7 @@ fn solve(
       // Any of the attempts may become the best, so each has what the outer loop needs.
       invariant every tried in attempts { tried.is_true_to(from, start, picks, stations, times) }
       invariant every tried in attempts {
-        may_reject(tried.rejected, start, picks) and tried.was_made(picks, plan)
+        may_reject(tried.rejected, start, picks, stations) and tried.was_made(picks, plan)
       }
 
       rejected = (copy best.rejected) + [suspect.at]
@@ -363,25 +363,28 @@ fn Attempt.suspects(self, fit: Fit) -> List<Suspect> {
 }
 
 // The sort is stable, so a tie goes to the pick that's first in the catalog.
-fn Attempt.worst_that_can_go(self, start: Fit, picks: [Pick]) -> List<Suspect> {
-  proved require start.readings.size == picks.size, may_reject(@rejected, start, picks)
+fn Attempt.worst_that_can_go(self, start: Fit, picks: [Pick], stations: Stations) -> List<Suspect> {
+  proved require start.readings.size == picks.size, may_reject(@rejected, start, picks, stations)
 
-  claim every suspect in result { may_reject(@rejected + [suspect.at], start, picks) }
+  claim every suspect in result { may_reject(@rejected + [suspect.at], start, picks, stations) }
 
   var worst = List<Suspect>()
   for suspect in @suspects(@outcome.evidence()).sorted_by(suspect => -suspect.seconds) {
     if picks[suspect.at].is_vouched_for { continue }
-    if leaves_enough((copy @rejected) + [suspect.at], start, picks) { worst.push(suspect) }
+    if leaves_enough((copy @rejected) + [suspect.at], start, picks, stations) {
+      worst.push(suspect)
+    }
+
     if worst.size == max_suspects { break }
   }
 
   worst
 }
 
-fn leaves_enough(rejected: [Int], start: Fit, picks: [Pick]) -> Bool {
+fn leaves_enough(rejected: [Int], start: Fit, picks: [Pick], stations: Stations) -> Bool {
   proved require start.readings.size == picks.size
 
-  claim result == has_enough_without(rejected, start, picks)
+  claim result == has_enough_without(rejected, start, picks, stations)
 
   timed = start.shared_picks(start)
   spec positions = range_list(0, picks.size)

@@ -65,12 +65,15 @@ test "rejecting leaves more than half of the picks that have a time at the start
 test "rejecting leaves five different pairs, from three stations" {
   var picks = picks_from(truth(), ["N", "E", "W", "W"])
   start = solution_of(guess(), picks, none).start
-  expect leaves_enough([0], start, picks) and leaves_enough([0, 4, 5], start, picks)
-  expect not leaves_enough([0, 2], start, picks) and not leaves_enough([0, 4, 6], start, picks)
+  expect leaves_enough([0], start, picks, network())
+    and leaves_enough([0, 4, 5], start, picks, network())
+  expect not leaves_enough([0, 2], start, picks, network())
+    and not leaves_enough([0, 4, 6], start, picks, network())
 
   // There are still five pairs without N, but just two stations.
   picks[6].phase = "Pn"
-  expect leaves_enough([0, 2], start, picks) and not leaves_enough([0, 1], start, picks)
+  expect leaves_enough([0, 2], start, picks, network())
+    and not leaves_enough([0, 1], start, picks, network())
 }
 
 test "a pick that has a time only at the result can go" {

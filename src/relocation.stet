@@ -50,7 +50,7 @@ pub spec fn Outcome.is_true_to(
   stations: Stations,
   times: TravelTimes,
 ) -> Bool {
-  can_move = share_enough_picks(@start, @start, picks)
+  can_move = share_enough_picks(@start, @start, picks, stations)
   @started_at_top == (from is :at_top(_))
     and (@verdict is :kept(:outside_tables)) == (from is :outside_tables)
     and @start.is_true_to(picks, stations, times)
@@ -61,7 +61,7 @@ pub spec fn Outcome.is_true_to(
       :kept(:no_better_move) => can_move and @iterations == 0 and not @ran_out_of_iterations
       else => can_move
         and (@iterations > 0 or @end.hypocenter.depth != @start.hypocenter.depth)
-        and is_fair(@verdict, @start, @end, picks)
+        and is_fair(@verdict, @start, @end, picks, stations)
     }
 }
 
@@ -83,13 +83,14 @@ pub proof fn outcome_stays_true(
 }
 
 // The verdict that's due to a search that has left its start.
-spec fn is_fair(verdict: Verdict, start: Fit, end: Fit, picks: [Pick]) -> Bool {
+spec fn is_fair(verdict: Verdict, start: Fit, end: Fit, picks: [Pick], stations: Stations) -> Bool {
   match verdict {
-    :moved(fit) =>
-      identical(fit, end) and share_enough_picks(start, end, picks) and fits_no_worse(end, start)
+    :moved(fit) => identical(fit, end)
+      and share_enough_picks(start, end, picks, stations)
+      and fits_no_worse(end, start)
     :kept(:would_fit_worse) =>
-      share_enough_picks(start, end, picks) and not fits_no_worse(end, start)
-    :kept(:loses_picks) => not share_enough_picks(start, end, picks)
+      share_enough_picks(start, end, picks, stations) and not fits_no_worse(end, start)
+    :kept(:loses_picks) => not share_enough_picks(start, end, picks, stations)
     :kept(:outside_tables | :too_few_picks | :no_better_move) => false
   }
 }
@@ -159,7 +160,7 @@ pub fn relocate(
 
   // If the event can't move, or has no other depth to go to, the first search is all that's done.
   spec stays = from is :outside_tables
-    or not share_enough_picks(old start, old start, picks)
+    or not share_enough_picks(old start, old start, picks, stations)
     or plan.trial_depth is none
     or plan.trial_depth == (old start).hypocenter.depth
   claim if succeeds and stays {
@@ -279,7 +280,7 @@ fn search_once(
     identical(trial, some(end))
   }
 
-  can_move = from is not :outside_tables and are_comparable(start, start, picks)
+  can_move = from is not :outside_tables and are_comparable(start, start, picks, stations)
   search = if can_move {
     Search.run(trial else start, picks, stations, edit times, max_iterations)
   } else {
@@ -293,7 +294,7 @@ fn search_once(
   } else if search.iterations == 0 and trial is none {
     :kept(:no_better_move)
   } else {
-    judge(start, search.fit, picks)
+    judge(start, search.fit, picks, stations)
   }
 
   (top, bottom) = depth_limits(search.fit, times.grids)
@@ -315,12 +316,12 @@ fn search_once(
 // Each iteration improves on the one before, but a trial depth may fit worse than the start, and
 // picks can enter and leave the grid along the way. So the end is compared with the start, both on
 // the picks that they share and on all that each has.
-fn judge(start: Fit, end: Fit, picks: [Pick]) -> Verdict {
+fn judge(start: Fit, end: Fit, picks: [Pick], stations: Stations) -> Verdict {
   proved require start.readings.size == picks.size
 
-  claim is_fair(result, start, end, picks)
+  claim is_fair(result, start, end, picks, stations)
 
-  if not are_comparable(start, end, picks) { return :kept(:loses_picks) }
+  if not are_comparable(start, end, picks, stations) { return :kept(:loses_picks) }
   is_no_worse =
     end.misfit_beside(start) <= start.misfit_beside(end) and end.misfit() <= start.misfit()
   if is_no_worse { :moved(end) } else { :kept(:would_fit_worse) }

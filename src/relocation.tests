@@ -102,8 +102,9 @@ test "dropping a bad pick doesn't excuse a worse fit to the rest" {
   (start, end) =
     (fit_at(hypocenter(0.0, 0.0, 12.0), picks), fit_at(hypocenter(3.0, 0.0, 12.0), picks))
   expect end.misfit() < start.misfit()
-  expect judge(start, end, picks) == :kept(:would_fit_worse)
-  expect judge(start, fit_at(hypocenter(220.0, 0.0, 12.0), picks), picks) == :kept(:loses_picks)
+  expect judge(start, end, picks, network()) == :kept(:would_fit_worse)
+  expect judge(start, fit_at(hypocenter(220.0, 0.0, 12.0), picks), picks, network())
+    == :kept(:loses_picks)
 }
 
 test "an event beside a malformed row is relocated by its other picks" with CallLog = Calls {} {

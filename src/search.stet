@@ -113,19 +113,19 @@ fn Search.steering_fit(self) -> Fit {
 }
 
 // The sum of squared residuals falls by 0.01%, on enough picks.
-spec fn improves_on(next: Fit, current: Fit, picks: [Pick]) -> Bool {
+spec fn improves_on(next: Fit, current: Fit, picks: [Pick], stations: Stations) -> Bool {
   opaque
-  share_enough_picks(current, next, picks)
+  share_enough_picks(current, next, picks, stations)
     and sum_of_squares(next, current, picks.size)
       < sum_of_squares(current, next, picks.size) * (1.0 - 1e-4)
 }
 
 // Even with its best origin time, the trial doesn't improve on the current fit.
-spec fn is_no_better(trial: Fit, current: Fit, picks: [Pick]) -> Bool {
+spec fn is_no_better(trial: Fit, current: Fit, picks: [Pick], stations: Stations) -> Bool {
   opaque
-  not share_enough_picks(current, trial, picks)
+  not share_enough_picks(current, trial, picks, stations)
     or if with_best_origin(trial, current) is some(next) {
-      not improves_on(next, current, picks)
+      not improves_on(next, current, picks, stations)
     } else {
       true
     }
@@ -147,7 +147,7 @@ pub fn Search.iterate(edit self, picks: [Pick], stations: Stations, edit times: 
   spec steering = (old @steering_fit())
   claim if @iterations > old @iterations {
     @fit.is_true_to(picks, stations, times)
-      and improves_on(@fit, steering, picks)
+      and improves_on(@fit, steering, picks, stations)
       and @is_settled == old @is_settled
   }
 
@@ -161,7 +161,7 @@ pub fn Search.iterate(edit self, picks: [Pick], stations: Stations, edit times: 
   claim if succeeds and @iterations == old @iterations {
     Candidate.fit.calls.size == proposed.size
       and every Candidate.fit(_, _, _, _, _, _) returned found {
-        if found is some(trial) { is_no_better(trial, steering, picks) }
+        if found is some(trial) { is_no_better(trial, steering, picks, stations) }
       }
   }
 
@@ -183,7 +183,7 @@ pub fn Search.iterate(edit self, picks: [Pick], stations: Stations, edit times: 
   for number, candidate in candidates(current, times.grids) {
     invariant times.follows(old times) and better is none and Candidate.fit.calls.size == number
     invariant every Candidate.fit(_, _, _, _, _, _) returned found {
-      if found is some(trial) { is_no_better(trial, current, picks) }
+      if found is some(trial) { is_no_better(trial, current, picks, stations) }
     }
 
     invariant is_held_back
@@ -196,11 +196,11 @@ pub fn Search.iterate(edit self, picks: [Pick], stations: Stations, edit times: 
 
     trial = candidate.fit(current, picks, stations, edit times, edit @outside_queries) else continue
     if not trial.has_times_of(@fit) { is_held_back = true }
-    if not are_comparable(current, trial, picks) { continue }
+    if not are_comparable(current, trial, picks, stations) { continue }
 
     lost.extend(current.shared_picks(current).filter(at => trial.gap(at) is not none))
 
-    better = improvement(trial, current, picks)
+    better = improvement(trial, current, picks, stations)
     if better is not none { break }
   }
 
@@ -215,14 +215,14 @@ pub fn Search.iterate(edit self, picks: [Pick], stations: Stations, edit times: 
 }
 
 // Returns the trial with its best origin time, if that fits better than the current location.
-fn improvement(take trial: Fit, current: Fit, picks: [Pick]) -> Fit? {
+fn improvement(take trial: Fit, current: Fit, picks: [Pick], stations: Stations) -> Fit? {
   proved require current.readings.size == picks.size,
     trial.readings.size == picks.size,
-    share_enough_picks(current, trial, picks)
+    share_enough_picks(current, trial, picks, stations)
 
-  claim if result is none { is_no_better(old trial, current, picks) }
+  claim if result is none { is_no_better(old trial, current, picks, stations) }
   claim if result is some(next) {
-    improves_on(next, current, picks) and differs_only_in_origin(next, old trial)
+    improves_on(next, current, picks, stations) and differs_only_in_origin(next, old trial)
   }
 
   next = try with_best_origin(trial, current)
@@ -239,18 +239,18 @@ spec fn differs_only_in_origin(next: Fit, trial: Fit) -> Bool {
     and identical(next.hypocenter.depth, trial.hypocenter.depth)
 }
 
-// Both fits have times for 4 different pairs of station and phase, from 3 stations, and for more
+// Both fits have times for 4 different pairs of site and phase, from 3 sites, and for more
 // than half of the picks that the first has times for.
-pub spec fn share_enough_picks(before: Fit, after: Fit, picks: [Pick]) -> Bool {
+pub spec fn share_enough_picks(before: Fit, after: Fit, picks: [Pick], stations: Stations) -> Bool {
   opaque
   positions = range_list(0, picks.size)
   shared = positions.filter(at => before.has_time(at) and after.has_time(at))
-  has_four_different(shared.map(at => (picks[at].station.bytes, picks[at].phase.bytes)))
+  has_four_different(shared.map(at => (stations.get(picks[at].station), picks[at].phase.bytes)))
     and shared.size * 2 > positions.count(at => before.has_time(at))
-    and has_three_different(shared.map(at => picks[at].station.bytes))
+    and has_three_different(shared.map(at => stations.get(picks[at].station)))
 }
 
-spec fn has_four_different(pairs: [([u8], [u8])]) -> Bool {
+spec fn has_four_different<T: Exact + Equal>(pairs: [T]) -> Bool {
   opaque
   any a in pairs {
     any b in pairs {
@@ -263,7 +263,7 @@ spec fn has_four_different(pairs: [([u8], [u8])]) -> Bool {
   }
 }
 
-pub spec fn has_five_different(pairs: [([u8], [u8])]) -> Bool {
+pub spec fn has_five_different<T: Exact + Equal>(pairs: [T]) -> Bool {
   opaque
   any a in pairs {
     any b in pairs {
@@ -287,10 +287,10 @@ pub spec fn has_five_different(pairs: [([u8], [u8])]) -> Bool {
   }
 }
 
-pub spec fn has_three_different(codes: [[u8]]) -> Bool {
-  any a in codes {
-    any b in codes {
-      any c in codes { a != b and b != c and a != c }
+pub spec fn has_three_different<T: Exact + Equal>(sites: [T]) -> Bool {
+  any a in sites {
+    any b in sites {
+      any c in sites { a != b and b != c and a != c }
     }
   }
 }
@@ -298,10 +298,10 @@ pub spec fn has_three_different(codes: [[u8]]) -> Bool {
 // Two fits are compared on the picks that they share. Those have to be enough to fix a location,
 // and most of what there was, or an event could look better just by leaving its picks outside the
 // grid.
-pub fn are_comparable(before: Fit, after: Fit, picks: [Pick]) -> Bool {
+pub fn are_comparable(before: Fit, after: Fit, picks: [Pick], stations: Stations) -> Bool {
   proved require before.readings.size == picks.size
 
-  claim result == share_enough_picks(before, after, picks)
+  claim result == share_enough_picks(before, after, picks, stations)
 
   shared = before.shared_picks(after)
   timed = before.shared_picks(before)

@@ -119,7 +119,7 @@ test "wherever a search settles, its origin time is the best one there" (
   // The best time takes out the mean, which has to gain under 0.01%, or be under a millisecond.
   residuals = search.steering_fit().equations().map(equation => equation.residual)
   mean_square = least_squares.mean(residuals.map(residual => residual * residual))
-  if are_comparable(search.steering_fit(), search.fit, picks) {
+  if are_comparable(search.steering_fit(), search.fit, picks, network()) {
     expect least_squares.mean(residuals).powi(2) <= 1e-4 * mean_square + 1e-6
   }
 }

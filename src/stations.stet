@@ -2,10 +2,14 @@
 import ./earth { Place }
 import ./fields { BadLine, Problem }
 
-pub type Stations = Map<Text, Place>
+// Codes whose sites are equal count as one station toward fixing a location. A NaN wouldn't even
+// equal itself.
+pub type Site = Place where not it.latitude.is_nan() and not it.longitude.is_nan()
+
+pub type Stations = Map<Text, Site>
 
 pub fn read(text: Str) -> Stations {
-  var stations = Map<Text, Place>()
+  var stations = Map<Text, Site>()
   for at, line in fields.lines(text) {
     add_line(edit stations, line) catch problem { fail BadLine { number: at + 1, problem } }
   }
