@@ -1,7 +1,7 @@
 # Notes
 
 ## Open questions
-None.
+- Should a longitude of 242.33 be the same site as -117.67? The ticket says "equal as numbers", so today they're two, as are two longitudes at a pole.
 
 ## Rules that must always hold
 1. No event comes out fitting its picks worse than at its start, with its rejected picks left out of both sides. If it would, it keeps its old location and is listed with the reason. A kept event's line is unchanged.
@@ -11,10 +11,10 @@ None.
 5. No event or pick goes missing from the catalog.
 6. One run uses one velocity model, even if the tables are loaded again after a crash.
 7. If the library's failure costs a pick its travel time, the run says where, and doesn't exit with 0.
-8. No event is relocated on fewer than four different pairs of station and phase.
+8. No event is relocated on fewer than four different pairs of site and phase, or on picks from fewer than three sites. Codes whose latitudes and longitudes are equal as numbers are one site.
 9. A rejected pick has no say. An event ends exactly where one relocation from the same start would leave it, if its rejected picks weren't in the catalog.
 10. Every rejected pick is listed, and none is marked `keep`.
-11. Rejecting never leaves too few. Of the picks that have a time at the start, more than half remain, with five different pairs of station and phase from three stations.
+11. Rejecting never leaves too few. Of the picks that have a time at the start, more than half remain, with five different pairs of site and phase from three sites.
 12. Without `--max-residual`, nothing is rejected, and each event is relocated once on all of its picks.
 13. No relocation fits worse with `--trial-depth` than without it. The option only adds a second search. The event's start stays what it is, so rule 1 and the reports compare with that, and never with the trial depth.
 14. Without `--trial-depth`, every search begins at the start. An event whose start is already at the trial depth ends where it does without the option.
@@ -30,7 +30,7 @@ None.
 - A table with bad nodes, or the wrong number of rows, is refused at the start, since its rows can't be matched with distances. Files whose names aren't plain ASCII ending in .tt are ignored.
 - A catalog or station line that can't be read, isn't UTF-8, ends in CR alone or repeats an ID or code stops the run before any work, with its line number.
 - Distances are great circles on a sphere of radius 6,371 km. Station elevations aren't used, and all picks have the same weight, so a wrong pick counts in full unless it's rejected. A table's filler, such as 9999, is a time like any other, and leap seconds are ignored.
-- An event needs travel times for 4 picks from 3 stations. A move has to keep that many, and more than half of those that it had. Picks with the same station and phase count as one toward the four, and toward the five that rejecting has to leave, even if their times differ. Everywhere else, each of them counts.
+- An event needs travel times for 4 picks from 3 sites. A move has to keep that many, and more than half of those that it had. Picks with the same site and phase count as one toward the four, and toward the five that rejecting has to leave, even if their times differ. Everywhere else, each of them counts.
 - The 5 km that an event may be above its top allow a micrometer more, for rounding. An event above tables that share no depth has no top, so it's kept, with "its depth is outside the tables".
 - Depth stays within the range that's covered by every table that gives the event a travel time. An event that ends on that edge says so in events.csv.
 - The residuals have settled when no move that's tried lowers their sum of squares by 0.01%. An event that reaches the limit on iterations is still moved if it fits no worse, and says so.

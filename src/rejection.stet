@@ -3,7 +3,7 @@ import ./catalog { Event, Pick }
 import ./fit { Fit, fit_stays_true }
 import ./least_squares { mean }
 import ./relocation { Outcome, Plan, outcome_stays_true, relocate }
-import ./search { are_enough_pairs, are_enough_stations, has_five_different, has_three_different }
+import ./search { are_enough_pairs, are_enough_sites, has_five_different, has_three_different }
 import ./start { Start }
 import ./stations { Stations }
 import ./travel_times { TravelTimes }
@@ -398,10 +398,10 @@ fn leaves_enough(rejected: [Int], start: Fit, picks: [Pick], stations: Stations)
   prove left == positions.filter(at => start.has_time(at)).filter(at => not rejected.has(at))
   left.size * 2 > timed.size
     and are_enough_pairs(
-      left.map(at => (picks[at].station.bytes, picks[at].phase.bytes)),
+      left.map(at => (stations.get(picks[at].station), picks[at].phase.bytes)),
       min_pairs,
     )
-    and are_enough_stations(left.map(at => picks[at].station.bytes))
+    and are_enough_sites(left.map(at => stations.get(picks[at].station)))
 }
 
 // The squares are added in order of size. Otherwise rounding would break the tie between two copies

@@ -1,4 +1,4 @@
-import ./earth { Hypocenter }
+import ./earth { Hypocenter, Place }
 import ./search { Search }
 import ./synthetic { half_space, hypocenter, network, picks_from }
 
@@ -74,6 +74,17 @@ test "rejecting leaves five different pairs, from three stations" {
   picks[6].phase = "Pn"
   expect leaves_enough([0, 2], start, picks, network())
     and not leaves_enough([0, 1], start, picks, network())
+}
+
+test "two codes only count once toward what's left if their places are equal as numbers" {
+  picks = picks_from(truth(), ["N", "E", "W", "S"])
+  start = solution_of(guess(), picks, none).start
+  (latitude, is_apart) = each((0.0, false), (-0.0, false), (0.00001, true))
+  var stations = network()
+  stations["W"] = Place { latitude: 0.0, longitude: 10.0 }
+  stations["S"] = Place { latitude, longitude: 10.0 }
+  expect leaves_enough([0], start, picks, stations)
+  expect leaves_enough([0, each(1, 2)], start, picks, stations) == is_apart
 }
 
 test "a pick that has a time only at the result can go" {

@@ -5,7 +5,7 @@ import ./earth { Hypocenter, Place }
 import ./fit { Fit, sum_of_squares }
 import ./grid { Grid }
 import ./least_squares { NormalEquations, Vector }
-import ./stations { Stations }
+import ./stations { Site, Stations }
 import ./travel_times { TravelTimes }
 
 // There are four unknowns, and two stations can't tell one side of their line from the other.
@@ -307,37 +307,49 @@ pub fn are_comparable(before: Fit, after: Fit, picks: [Pick], stations: Stations
   timed = before.shared_picks(before)
   prove timed.size == range_list(0, picks.size).count(at => before.has_time(at))
 
-  are_enough_pairs(shared.map(at => (picks[at].station.bytes, picks[at].phase.bytes)), min_picks)
+  are_enough_pairs(
+    shared.map(at => (stations.get(picks[at].station), picks[at].phase.bytes)),
+    min_picks,
+  )
     and shared.size * 2 > timed.size
-    and are_enough_stations(shared.map(at => picks[at].station.bytes))
+    and are_enough_sites(shared.map(at => stations.get(picks[at].station)))
 }
 
-// A second pick of the same station and phase says nothing more about where the event is.
-pub fn are_enough_pairs(pairs: [([u8], [u8])], needed: Int) -> Bool {
-  require needed > 0
-
+// A second pick of the same site and phase says nothing more about where the event is.
+pub fn are_enough_pairs(pairs: [(Site?, [u8])], needed: Int) -> Bool {
   claim if needed == 4 { result == has_four_different(pairs) }
   claim if needed == 5 { result == has_five_different(pairs) }
 
-  var seen = List<([u8], [u8])>()
-  for at, pair in pairs {
+  has_different(pairs, needed)
+}
+
+pub fn are_enough_sites(sites: [Site?]) -> Bool {
+  claim result == has_three_different(sites)
+
+  has_different(sites, min_stations)
+}
+
+fn has_different<T: Equal + Copy>(items: [T], needed: Int) -> Bool {
+  require needed > 0
+  proved require every item in items { item == item }
+
+  claim if needed == 3 { result == has_three_different(items) }
+  claim if needed == 4 { result == has_four_different(items) }
+  claim if needed == 5 { result == has_five_different(items) }
+
+  var seen = List<T>()
+  for at, item in items {
     invariant seen.size < needed and seen.all_distinct(known => known)
-    invariant every known in seen { pairs.has(known) }
+    invariant every known in seen { items.has(known) }
 
-    // No pair has been missed, so an answer of false is right too.
-    invariant every i in 0..at { seen.has(pairs[i]) }
+    // No item has been missed, so an answer of false is right too.
+    invariant every i in 0..at { seen.has(items[i]) }
 
-    seen.push_unique(pair)
+    seen.push_unique(item)
     if seen.size == needed { return true }
   }
 
   false
-}
-
-pub fn are_enough_stations(codes: [[u8]]) -> Bool {
-  claim result == has_three_different(codes)
-
-  Set.of(codes).size >= min_stations
 }
 
 // The shallowest and the deepest that an event can be, in all of the tables that its picks use.

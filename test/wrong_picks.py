@@ -51,8 +51,8 @@ class Relocation:
 
     def can_go(self, at):
         others = [picks[self.event][other] for other in before[self.event] if other != at and other not in self.rejected]
-        return ((self.event, at) not in vouched and len({pick[:2] for pick in others}) >= 5
-                and len({pick[0] for pick in others}) >= 3 and len(others) > len(before[self.event]) / 2)
+        return ((self.event, at) not in vouched and len({(survey.stations[pick[0]], pick[1]) for pick in others}) >= 5
+                and len({survey.stations[pick[0]] for pick in others}) >= 3 and len(others) > len(before[self.event]) / 2)
 
     def to_try(self):
         if not any(size > LIMIT and self.can_go(at) for at, size in self.evidence.items()):
