@@ -959,6 +959,32 @@ test "bad input is refused, and nothing is written" with scenarios {
   })
 }
 
+test "a relocated event keeps its tabs and blanks, and the file its byte-order mark"
+    with scenarios {
+  tabbed = event_at(1, "12", [
+    "RIDG P 02.721", "RIDG S 04.664", "COSO P 07.237", "COSO S 12.407", "TRON P 03.311",
+    "TRON S 05.677", "JAWB P 10.869", "JAWB S 18.632", "GARL P 06.104", "GARL S 10.463",
+  ])
+  aligned = event_at(2, "5", [
+    "RIDG P 02.750", "RIDG S 04.713", "COSO P 09.525", "COSO S 16.329", "TRON P 05.789",
+    "TRON S 09.924", "JAWB P 08.785", "JAWB S 15.061", "GARL P 04.342", "GARL S 07.443",
+  ])
+  given = "\u{feff}# Exported with tabs.\n"
+    + tabbed.replace("  ", "").replace(" ", "\t")
+    + aligned.replace(
+      "event ev2 2026-01-01T02:00:00.800Z 35.73 -117.51 5",
+      "  event   ev2 2026-01-01T01:59:59.500Z 35.52 -117.64    5 ",
+    )
+  with_catalog(given, () => {
+    expect run_command("{inputs} --out new")
+      == CommandResult { stdout: "2 events: 2 relocated, 0 kept, 0 picks skipped\n" }
+    expect read_file("new/catalog.txt")
+      == given
+        .replace("01:00:00.800Z\t35.73\t-117.51\t12", "01:00:00.000Z\t35.7\t-117.55\t7.997")
+        .replace("01:59:59.500Z 35.52 -117.64    5", "02:00:00.000Z 35.55 -117.60001    12.999")
+  })
+}
+
 test "a line that isn't UTF-8 is refused by its number" with scenarios {
   with_example(() => {
     write_file("stations", concat([example_stations, "PENA 35.1 -117.2 Pe", [0xf1], "as\n"]))
