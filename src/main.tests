@@ -1008,6 +1008,58 @@ table Ending | text: Str {
   cr         | "\r"
 }
 
+table Blank | text: Str {
+  space     | " "
+  spaces    | "   "
+  tab       | "\t"
+  mixed     | " \t\u{c}\t"
+}
+
+table Tail  | text: Str {
+  nothing   | ""
+  blanks    | " \t"
+  magnitude | "\t12  M2.1"
+  comment   | "#12  35.73\tPe\u{f1}as"
+}
+
+test "however a catalog is laid out, only a relocated event's four words change" (
+  has_mark: Bool,
+  indent: Blank?,
+  blanks: [Blank; 5],
+  tail: Tail,
+  is_cr_lf: Bool,
+  is_id_a_number: Bool,
+  has_last_ending: Bool,
+) with scenarios {
+  head = (if has_mark { "\u{feff}" } else { "" })
+    + (indent?.text else "")
+    + "event{blanks[0].text}{if is_id_a_number { "35.73" } else { "ev1" }}"
+
+  // The second event is kept.
+  plain = event_at(1, "12", ten_picks) + event_at(2, "12.0", three_picks)
+  (_, some(later)) = plain.trim_end().cut('\n') else panic("it has several lines")
+  rest = "{tail.text}\n{later.replace(" ", blanks[0].text)}{if has_last_ending { "\n" } else { "" }}".replace(
+    "\n",
+    if is_cr_lf { "\r\n" } else { "\n" },
+  )
+
+  var given = copy head, expected = copy head
+  for at, (old_word, new_word) in [
+    ("2026-01-01T01:00:00.800Z", "2026-01-01T01:00:00.000Z"),
+    ("35.73", "35.69999"),
+    ("-117.51", "-117.55001"),
+    ("12", "8"),
+  ] {
+    given.add(blanks[at + 1].text + old_word)
+    expected.add(blanks[at + 1].text + new_word)
+  }
+
+  with_catalog(given + rest, () => {
+    expect run_command("{coarse_inputs} --out new").exit_code == 0
+    expect read_file("new/catalog.txt") == expected + rest
+  })
+}
+
 type InputFile = catalog | stations
 
 test "however a line ends, the next is never lost without a word" (
