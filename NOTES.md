@@ -18,6 +18,7 @@
 12. Without `--max-residual`, nothing is rejected, and each event is relocated once on all of its picks.
 13. No relocation fits worse with `--trial-depth` than without it. The option only adds a second search. The event's start stays what it is, so rule 1 and the reports compare with that, and never with the trial depth.
 14. Without `--trial-depth`, every search begins at the start. An event whose start is already at the trial depth ends where it does without the option.
+15. The revised catalog is the given one, byte for byte, but for the four words that give each relocated event's time, latitude, longitude and depth.
 
 ## Other rules
 - "A crash" is the library's. If the command itself is killed, it has written nothing, and the next run starts from the beginning.

@@ -3,7 +3,7 @@
 //     event ID TIME LATITUDE LONGITUDE DEPTH
 //     pick STATION PHASE TIME [keep]
 import time
-import ./earth { Hypocenter }
+import ./earth { Hypocenter, Place }
 import ./fields { BadLine, Problem }
 
 // The time at which a phase was seen to arrive at a station. `line` counts from 0, as an event's
@@ -13,8 +13,13 @@ pub data Pick { station: Text, phase: Text, time: Moment, line: Size, is_vouched
 // `line` is the position of the event's line in the file, from 0.
 pub data Event { id: Text, line: Size, hypocenter: Hypocenter, picks: List<Pick> }
 
-// The lines are kept so that the revised catalog can have everything else that was in them.
-pub type Catalog { pub readonly lines: List<Text>, pub readonly events: List<Event> }
+// The mark and the lines are kept so that the revised catalog can have every other byte of the
+// file.
+pub type Catalog {
+  pub readonly byte_order_mark: Text,
+  pub readonly lines: List<Text>,
+  pub readonly events: List<Event>,
+}
   // The events are in the file's order, and each knows the line that it was read from.
   claim every at in 0..@events.size {
     every later in at + 1..@events.size { @events[at].line < @events[later].line }
@@ -28,6 +33,7 @@ spec fn was_read_from(event: Event, lines: [Text]) -> Bool {
 
 pub fn Catalog.read(text: Str) -> Catalog {
   claim if succeeds { result.lines == fields.lines(text) }
+  claim if succeeds { result.byte_order_mark + result.lines.join("\n") == text }
   claim if succeeds {
     every at, line in result.lines {
       if fields.words(line) is ["event", ..] {
@@ -55,7 +61,7 @@ pub fn Catalog.read(text: Str) -> Catalog {
     }
   }
 
-  Catalog { lines, events }
+  Catalog { byte_order_mark: fields.byte_order_mark(text), lines, events }
 }
 
 fn add_line(edit events: List<Event>, edit ids: Set<Text>, at: Size, line: Str) {
@@ -134,17 +140,27 @@ pub fn Catalog.revised_lines(self, moves: [Hypocenter?]) -> List<Text> {
 fn event_line(id: Str, moved: Hypocenter, old_line: Str) -> Text {
   claim hypocenter_on(result, id) == moved
 
-  location = "{moved.place.latitude} {moved.place.longitude} {moved.depth}"
-  line = "event {id} {time.format(moved.origin)} {location}{after_depth(old_line)}"
+  Place { latitude, longitude } = moved.place
+  line = with_first_words(old_line, [
+    "event",
+    id,
+    time.format(moved.origin),
+    "{latitude}",
+    "{longitude}",
+    "{moved.depth}",
+  ])
   if hypocenter_on(line, id) != moved { panic("a revised line doesn't read back") }
   line
 }
 
-const words_through_depth = 6
+// Replaces a line's first words, and keeps the blanks before each and all that follows them.
+fn with_first_words(old_line: Str, words: List<Text>) -> Text {
+  var line = "", rest = old_line
+  for at, old_word in fields.words(old_line)[..words.size] {
+    blanks = rest.size - rest.trim_start().size
+    line.add("{rest[..blanks]}{words[at]}")
+    rest = rest[blanks + old_word.size..]
+  }
 
-// Whatever follows an event's depth, such as a magnitude, a comment or a CR.
-fn after_depth(line: Str) -> Str {
-  var rest = line
-  for word in fields.words(line)[..words_through_depth] { rest = rest.trim_start()[word.size..] }
-  rest
+  line + rest
 }

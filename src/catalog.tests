@@ -1,6 +1,5 @@
 import sim
 import tasks
-import ./earth { Place }
 
 const sample = """
   # Two events.

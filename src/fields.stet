@@ -33,9 +33,19 @@ pub fn decode(bytes: [u8]) -> Str {
   bytes.utf8() else panic("every line is UTF-8")
 }
 
-// Splits at each LF, so that joining the lines gives the text back, apart from a byte-order mark.
+// The mark that a text begins with, or nothing.
+pub fn byte_order_mark(text: Str) -> Str {
+  if text.starts_with("\u{feff}") { "\u{feff}" } else { "" }
+}
+
+// Splits what follows the byte-order mark at each LF.
 pub fn lines(text: Str) -> List<Text> {
-  text.trim_prefix("\u{feff}").split('\n').map(line => copy line)
+  claim byte_order_mark(text) + result.join("\n") == text
+
+  body = text.trim_prefix(byte_order_mark(text))
+  found: List<Text> = body.split('\n').map(line => copy line)
+  proof parts_rejoin(body, found, "\n")
+  found
 }
 
 pub fn words(line: Str) -> List<Str> { line.cut('#').0.words().list() }

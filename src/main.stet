@@ -132,7 +132,7 @@ fn run(options: Options) -> Exit {
 
   results = Results.of(catalog, network, times, solutions)
   save(options.out.path(), [
-    ("catalog.txt", results.revised_lines().join("\n")),
+    ("catalog.txt", results.revised_catalog()),
     ("events.csv", to_csv(reports.event_header, results.event_rows())),
     ("stations.csv", to_csv(reports.station_header, results.station_rows())),
     ("picks.csv", results.picks_csv()),

@@ -39,8 +39,12 @@ pub fn Results.of(
   Results { catalog, stations, times, solutions }
 }
 
+pub fn Results.revised_catalog(self) -> Text {
+  "{@catalog.byte_order_mark}{@revised_lines().join("\n")}"
+}
+
 // Each event's line gives the location that its own outcome was judged at.
-pub fn Results.revised_lines(self) -> List<Text> {
+fn Results.revised_lines(self) -> List<Text> {
   claim result.size == @catalog.lines.size
   claim every at, event in @catalog.events {
     written = hypocenter_on(result[event.line], event.id)
