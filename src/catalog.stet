@@ -45,6 +45,7 @@ pub fn Catalog.read(text: Str) -> Catalog {
   lines = fields.lines(text)
   var events = List<Event>(), ids = Set<Text>()
   for at, line in lines {
+    // Every event so far has been found, on its own line and in the file's order.
     invariant every i in 0..at {
       if fields.words(lines[i]) is ["event", ..] {
         any event in events { event.line == i }

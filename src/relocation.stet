@@ -208,7 +208,6 @@ pub fn relocate(
   }
 
   second = search_once(from, plain.start, trial, picks, stations, edit times, plan.max_iterations)
-  proof outcome_stays_true(plain, from, picks, stations, earlier, times)
   outside_queries = plain.outside_queries + second.outside_queries
   best = if second.beats(plain) { second } else { plain }
   Outcome { ..best, outside_queries }

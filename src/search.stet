@@ -305,6 +305,7 @@ pub fn are_comparable(before: Fit, after: Fit, picks: [Pick], stations: Stations
 
   shared = before.shared_picks(after)
   timed = before.shared_picks(before)
+  prove shared == range_list(0, picks.size).filter(at => before.has_time(at) and after.has_time(at))
   prove timed.size == range_list(0, picks.size).count(at => before.has_time(at))
 
   are_enough_pairs(
