@@ -3,6 +3,8 @@
 ## 2027-01-07, a second look
 **Two bugs were found.** The examples use example/stations.txt.
 
+Both have since been fixed. So have this review's cases 1 and 2 for the owner, and the earlier review's case 1.
+
 ### Bugs
 1. **With finely spaced depths, an event that's listed at 0 km never leaves that depth, and its reason can be blank.** These tables are for uniform rock, at every 0.1 km of depth, with times to the millisecond:
 

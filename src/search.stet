@@ -29,8 +29,8 @@ const min_deep_spacing = 1.0
 const min_shallow_spacing = 2.0
 const shallow = 2.0
 
-// Where the slopes can't be trusted, it then tries these changes of depth, in kilometers. Those
-// that go down come first, since a table that reaches above 0 km may mirror the depths below.
+// Where the slopes can't be trusted, an iteration also tries these changes of depth, in kilometers.
+// Those that go down come first, since a table that reaches above 0 km may mirror the depths below.
 const depth_jumps = [16.0, 8.0, 4.0, 2.0, 1.0, 0.5, 0.25, 0.125, -0.125, -0.25, -0.5, -1.0]
 
 // `fit` is where the last finished iteration left the event. `outside_queries` counts the queries
