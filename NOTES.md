@@ -1,8 +1,5 @@
 # Notes
 
-## Open questions
-- Should a longitude of 242.33 be the same site as -117.67? The ticket says "equal as numbers", so today they're two, as are two longitudes at a pole.
-
 ## Rules that must always hold
 1. No event comes out fitting its picks worse than at its start, with its rejected picks left out of both sides. If it would, it keeps its old location and is listed with the reason. A kept event's line is unchanged.
 2. A crash of the library doesn't end the run, and doesn't make any event repeat or skip an iteration. This holds from the library's second call on, and README.md gives the two instants before that.
@@ -11,7 +8,7 @@
 5. No event or pick goes missing from the catalog.
 6. One run uses one velocity model, even if the tables are loaded again after a crash.
 7. If the library's failure costs a pick its travel time, the run says where, and doesn't exit with 0.
-8. No event is relocated on fewer than four different pairs of site and phase, or on picks from fewer than three sites. Codes whose latitudes and longitudes are equal as numbers are one site.
+8. No event is relocated on fewer than four different pairs of site and phase, or on picks from fewer than three sites. Codes whose latitudes and longitudes are equal as numbers are one site, so longitudes of -117.67 and 242.33 are two, as are two longitudes at a pole.
 9. A rejected pick has no say. An event ends exactly where one relocation from the same start would leave it, if its rejected picks weren't in the catalog.
 10. Every rejected pick is listed, and none is marked `keep`.
 11. Rejecting never leaves too few. Of the picks that have a time at the start, more than half remain, with five different pairs of site and phase from three sites.
