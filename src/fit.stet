@@ -232,6 +232,18 @@ pub fn Fit.equations(self) -> List<Equation> {
   equations
 }
 
+// The positions of the picks that have a travel time.
+pub fn Fit.timed_picks(self) -> List<Size> {
+  claim result == range_list(0, @readings.size).filter(at => @has_time(at))
+
+  var timed = List<Size>()
+  for at in 0..@readings.size {
+    if @gap(at) is none { timed.push(at) }
+  }
+
+  timed
+}
+
 // The positions of the picks that have a travel time in both fits.
 pub fn Fit.shared_picks(self, other: Fit) -> List<Size> {
   claim result == range_list(0, @readings.size).filter(at => @has_time(at) and other.has_time(at))

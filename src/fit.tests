@@ -1,9 +1,4 @@
-import ./synthetic { half_space, hypocenter, network, picks_from }
-
-fn fit_at(trial: Hypocenter, picks: [Pick]) -> Fit {
-  var times = half_space()
-  Fit.at(trial, picks, network(), edit times)
-}
+import ./synthetic { fit_at, hypocenter, picks_from }
 
 test "an origin that's two seconds late makes every pick two seconds early" {
   fit = fit_at(hypocenter(0.0, 0.0, 10.0, 2s), picks_from(hypocenter(0.0, 0.0, 10.0)))
@@ -32,7 +27,7 @@ test "a pick with no travel time has a reason, and isn't summed" {
   expect outside.gap(2) == :outside_grid and outside.residual(2) is none
 
   inside = fit_at(hypocenter(0.0, 0.0, 10.0), picks)
-  expect inside.shared_picks(inside) == [2, 3, 4, 5]
+  expect inside.timed_picks() == [2, 3, 4, 5] and inside.shared_picks(inside) == [2, 3, 4, 5]
   expect inside.shared_picks(outside) == [4, 5] and outside.shared_picks(inside) == [4, 5]
   expect inside.misfit_beside(outside)
     == inside.equations()[2..].sum(equation => equation.residual.powi(2))

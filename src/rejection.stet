@@ -1,15 +1,12 @@
 // Rejects an event's wrong picks one at a time, by relocating it without each of the likeliest.
 import ./catalog { Event, Pick }
+import ./enough_picks { has_enough_without, leaves_enough }
 import ./fit { Fit, fit_stays_true }
 import ./least_squares { mean }
 import ./relocation { Outcome, Plan, outcome_stays_true, relocate }
-import ./search { are_enough_pairs, are_enough_sites, has_five_different, has_three_different }
 import ./start { Start }
 import ./stations { Stations }
 import ./travel_times { TravelTimes }
-
-// What rejecting has to leave. Four picks would fit almost anything.
-const min_pairs = 5
 
 // A wrong pick pulls the event toward itself, so the largest residual is often a good pick's.
 const max_suspects = 3
@@ -72,17 +69,6 @@ spec fn may_reject(rejected: [Int], start: Fit, picks: [Pick], stations: Station
   opaque
   (every at in rejected { 0 <= at < picks.size and not picks[at].is_vouched_for })
     and (rejected.is_empty() or has_enough_without(rejected, start, picks, stations))
-}
-
-// Of the picks that have a time at the start, more than half are left, with five different pairs of
-// site and phase from three sites.
-spec fn has_enough_without(rejected: [Int], start: Fit, picks: [Pick], stations: Stations) -> Bool {
-  opaque
-  timed = range_list(0, picks.size).filter(at => start.has_time(at))
-  left = timed.filter(at => not rejected.has(at))
-  left.size * 2 > timed.size
-    and has_five_different(left.map(at => (stations.get(picks[at].station), picks[at].phase.bytes)))
-    and has_three_different(left.map(at => stations.get(picks[at].station)))
 }
 
 proof fn solution_stays_true(
@@ -379,29 +365,6 @@ fn Attempt.worst_that_can_go(self, start: Fit, picks: [Pick], stations: Stations
   }
 
   worst
-}
-
-fn leaves_enough(rejected: [Int], start: Fit, picks: [Pick], stations: Stations) -> Bool {
-  proved require start.readings.size == picks.size
-
-  claim result == has_enough_without(rejected, start, picks, stations)
-
-  timed = start.shared_picks(start)
-  spec positions = range_list(0, picks.size)
-  proof filter_same(
-    positions,
-    at => start.has_time(at) and start.has_time(at),
-    at => start.has_time(at),
-  )
-  prove timed == positions.filter(at => start.has_time(at))
-  left = timed.filter(at => not rejected.has(at))
-  prove left == positions.filter(at => start.has_time(at)).filter(at => not rejected.has(at))
-  left.size * 2 > timed.size
-    and are_enough_pairs(
-      left.map(at => (stations.get(picks[at].station), picks[at].phase.bytes)),
-      min_pairs,
-    )
-    and are_enough_sites(left.map(at => stations.get(picks[at].station)))
 }
 
 // The squares are added in order of size. Otherwise rounding would break the tie between two copies

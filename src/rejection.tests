@@ -1,8 +1,6 @@
-import ./earth { Hypocenter, Place }
+import ./earth { Hypocenter }
 import ./search { Search }
-import ./synthetic { half_space, hypocenter, network, picks_from }
-
-const every_station: List<Text> = ["FAR", "MID", "N", "E", "S", "W"]
+import ./synthetic { every_station, half_space, hypocenter, network, picks_from }
 
 fn truth() -> Hypocenter { hypocenter(0.0, 0.0, 12.0) }
 fn guess() -> Hypocenter { hypocenter(-4.0, 3.0, 7.0, 500ms) }
@@ -60,31 +58,6 @@ test "rejecting leaves more than half of the picks that have a time at the start
   picks = picks_from(hypocenter(5.0, 0.0, 12.0), every_station)
   solution = solution_of(hypocenter(6.0, 1.0, 10.0), picks, 1e-9)
   expect solution.rejected.size == 4 and solution.has_residuals_over_limit
-}
-
-test "rejecting leaves five different pairs, from three stations" {
-  var picks = picks_from(truth(), ["N", "E", "W", "W"])
-  start = solution_of(guess(), picks, none).start
-  expect leaves_enough([0], start, picks, network())
-    and leaves_enough([0, 4, 5], start, picks, network())
-  expect not leaves_enough([0, 2], start, picks, network())
-    and not leaves_enough([0, 4, 6], start, picks, network())
-
-  // There are still five pairs without N, but just two stations.
-  picks[6].phase = "Pn"
-  expect leaves_enough([0, 2], start, picks, network())
-    and not leaves_enough([0, 1], start, picks, network())
-}
-
-test "two codes only count once toward what's left if their places are equal as numbers" {
-  picks = picks_from(truth(), ["N", "E", "W", "S"])
-  start = solution_of(guess(), picks, none).start
-  (latitude, is_apart) = each((0.0, false), (-0.0, false), (0.00001, true))
-  var stations = network()
-  stations["W"] = Place { latitude: 0.0, longitude: 10.0 }
-  stations["S"] = Place { latitude, longitude: 10.0 }
-  expect leaves_enough([0], start, picks, stations)
-  expect leaves_enough([0, each(1, 2)], start, picks, stations) == is_apart
 }
 
 test "a pick that has a time only at the result can go" {

@@ -1,8 +1,9 @@
 // Relocates an event, and decides whether its new location may replace the old one.
 import ./catalog { Pick }
 import ./earth { Hypocenter }
+import ./enough_picks { are_comparable, can_locate, has_enough_picks, share_enough_picks }
 import ./fit { Fit, fit_stays_true, sum_of_squares }
-import ./search { IterationLimit, Search, are_comparable, depth_limits, share_enough_picks }
+import ./search { IterationLimit, Search, depth_limits }
 import ./start { Start }
 import ./stations { Stations }
 import ./travel_times { TravelTimes }
@@ -50,7 +51,7 @@ pub spec fn Outcome.is_true_to(
   stations: Stations,
   times: TravelTimes,
 ) -> Bool {
-  can_move = share_enough_picks(@start, @start, picks, stations)
+  can_move = has_enough_picks(@start, picks, stations)
   @started_at_top == (from is :at_top(_))
     and (@verdict is :kept(:outside_tables)) == (from is :outside_tables)
     and @start.is_true_to(picks, stations, times)
@@ -160,7 +161,7 @@ pub fn relocate(
 
   // If the event can't move, or has no other depth to go to, the first search is all that's done.
   spec stays = from is :outside_tables
-    or not share_enough_picks(old start, old start, picks, stations)
+    or not has_enough_picks(old start, picks, stations)
     or plan.trial_depth is none
     or plan.trial_depth == (old start).hypocenter.depth
   claim if succeeds and stays {
@@ -279,7 +280,7 @@ fn search_once(
     identical(trial, some(end))
   }
 
-  can_move = from is not :outside_tables and are_comparable(start, start, picks, stations)
+  can_move = from is not :outside_tables and can_locate(start, picks, stations)
   search = if can_move {
     Search.run(trial else start, picks, stations, edit times, max_iterations)
   } else {

@@ -1,10 +1,10 @@
 import sim
 import ./catalog { Event }
 import ./fake_library { CallLog, Calls, CrashingLibrary }
-import ./synthetic { exact_picks, half_space, hypocenter, network, picks_from, tables_in }
+import ./synthetic {
+  every_station, exact_picks, fit_at, half_space, hypocenter, network, picks_from, tables_in,
+}
 import ./tables { Tables }
-
-const every_station: List<Text> = ["FAR", "MID", "N", "E", "S", "W"]
 
 fn outcome_of(
   start: Hypocenter,
@@ -19,11 +19,6 @@ fn outcome_of(
     trial_depth,
     max_iterations,
   })
-}
-
-fn fit_at(trial: Hypocenter, picks: [Pick]) -> Fit {
-  var times = half_space()
-  Fit.at(trial, picks, network(), edit times)
 }
 
 test "a relocated event has nowhere better to go" {

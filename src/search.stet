@@ -2,15 +2,12 @@
 import time
 import ./catalog { Pick }
 import ./earth { Hypocenter, Place }
+import ./enough_picks { are_comparable, share_enough_picks }
 import ./fit { Fit, sum_of_squares }
 import ./grid { Grid }
 import ./least_squares { NormalEquations, Vector }
-import ./stations { Site, Stations }
+import ./stations { Stations }
 import ./travel_times { TravelTimes }
-
-// There are four unknowns, and two stations can't tell one side of their line from the other.
-const min_picks = 4
-const min_stations = 3
 
 // The residuals have settled when no move lowers their sum of squares by this share of it.
 const min_gain = 1e-4
@@ -198,7 +195,7 @@ pub fn Search.iterate(edit self, picks: [Pick], stations: Stations, edit times: 
     if not trial.has_times_of(@fit) { is_held_back = true }
     if not are_comparable(current, trial, picks, stations) { continue }
 
-    lost.extend(current.shared_picks(current).filter(at => trial.gap(at) is not none))
+    lost.extend(current.timed_picks().filter(at => trial.gap(at) is not none))
 
     better = improvement(trial, current, picks, stations)
     if better is not none { break }
@@ -237,120 +234,6 @@ spec fn differs_only_in_origin(next: Fit, trial: Fit) -> Bool {
   identical(next.readings, trial.readings)
     and identical(next.hypocenter.place, trial.hypocenter.place)
     and identical(next.hypocenter.depth, trial.hypocenter.depth)
-}
-
-// Both fits have times for 4 different pairs of site and phase, from 3 sites, and for more
-// than half of the picks that the first has times for.
-pub spec fn share_enough_picks(before: Fit, after: Fit, picks: [Pick], stations: Stations) -> Bool {
-  opaque
-  positions = range_list(0, picks.size)
-  shared = positions.filter(at => before.has_time(at) and after.has_time(at))
-  has_four_different(shared.map(at => (stations.get(picks[at].station), picks[at].phase.bytes)))
-    and shared.size * 2 > positions.count(at => before.has_time(at))
-    and has_three_different(shared.map(at => stations.get(picks[at].station)))
-}
-
-spec fn has_four_different<T: Exact + Equal>(pairs: [T]) -> Bool {
-  opaque
-  any a in pairs {
-    any b in pairs {
-      any c in pairs {
-        any d in pairs {
-          a != b and a != c and a != d and b != c and b != d and c != d
-        }
-      }
-    }
-  }
-}
-
-pub spec fn has_five_different<T: Exact + Equal>(pairs: [T]) -> Bool {
-  opaque
-  any a in pairs {
-    any b in pairs {
-      any c in pairs {
-        any d in pairs {
-          any e in pairs {
-            a != b
-              and a != c
-              and a != d
-              and a != e
-              and b != c
-              and b != d
-              and b != e
-              and c != d
-              and c != e
-              and d != e
-          }
-        }
-      }
-    }
-  }
-}
-
-pub spec fn has_three_different<T: Exact + Equal>(sites: [T]) -> Bool {
-  any a in sites {
-    any b in sites {
-      any c in sites { a != b and b != c and a != c }
-    }
-  }
-}
-
-// Two fits are compared on the picks that they share. Those have to be enough to fix a location,
-// and most of what there was, or an event could look better just by leaving its picks outside the
-// grid.
-pub fn are_comparable(before: Fit, after: Fit, picks: [Pick], stations: Stations) -> Bool {
-  proved require before.readings.size == picks.size
-
-  claim result == share_enough_picks(before, after, picks, stations)
-
-  shared = before.shared_picks(after)
-  timed = before.shared_picks(before)
-  prove shared == range_list(0, picks.size).filter(at => before.has_time(at) and after.has_time(at))
-  prove timed.size == range_list(0, picks.size).count(at => before.has_time(at))
-
-  are_enough_pairs(
-    shared.map(at => (stations.get(picks[at].station), picks[at].phase.bytes)),
-    min_picks,
-  )
-    and shared.size * 2 > timed.size
-    and are_enough_sites(shared.map(at => stations.get(picks[at].station)))
-}
-
-// A second pick of the same site and phase says nothing more about where the event is.
-pub fn are_enough_pairs(pairs: [(Site?, [u8])], needed: Int) -> Bool {
-  claim if needed == 4 { result == has_four_different(pairs) }
-  claim if needed == 5 { result == has_five_different(pairs) }
-
-  has_different(pairs, needed)
-}
-
-pub fn are_enough_sites(sites: [Site?]) -> Bool {
-  claim result == has_three_different(sites)
-
-  has_different(sites, min_stations)
-}
-
-fn has_different<T: Equal + Copy>(items: [T], needed: Int) -> Bool {
-  require needed > 0
-  proved require every item in items { item == item }
-
-  claim if needed == 3 { result == has_three_different(items) }
-  claim if needed == 4 { result == has_four_different(items) }
-  claim if needed == 5 { result == has_five_different(items) }
-
-  var seen = List<T>()
-  for at, item in items {
-    invariant seen.size < needed and seen.all_distinct(known => known)
-    invariant every known in seen { items.has(known) }
-
-    // No item has been missed, so an answer of false is right too.
-    invariant every i in 0..at { seen.has(items[i]) }
-
-    seen.push_unique(item)
-    if seen.size == needed { return true }
-  }
-
-  false
 }
 
 // The shallowest and the deepest that an event can be, in all of the tables that its picks use.

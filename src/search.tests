@@ -1,6 +1,8 @@
 import sim
 import ./fake_library { CallLog, Calls, CrashingLibrary, LyingLibrary }
-import ./synthetic { exact_picks, half_space, hypocenter, network, picks_from, tables_in }
+import ./synthetic {
+  every_station, exact_picks, half_space, hypocenter, network, picks_from, tables_in,
+}
 import ./tables { Query, Tables }
 
 // The search as it starts, and after each call of `iterate`.
@@ -90,7 +92,7 @@ test "a jump into damage doesn't hold a search back" with CallLog = Calls {} {
 
 test "a pick that leaves the grid is counted, and doesn't hold the event back" {
   truth = hypocenter(10.0, 0.0, 12.0)
-  picks = picks_from(truth, ["FAR", "MID", "N", "E", "S", "W"])
+  picks = picks_from(truth, every_station)
   search = settled_from(hypocenter(0.0, 0.0, 10.0), picks)
   expect_near(search.fit.hypocenter, truth)
   expect search.fit.gap(0) == :outside_grid and search.outside_queries >= 2
@@ -158,7 +160,7 @@ test "wherever the library crashes, no iteration is repeated or skipped" {
 
 test "a pick on the grid's edge doesn't send an event round in circles" {
   var times = half_space()
-  var picks = picks_from(hypocenter(1.8, 0.0, 12.0), ["FAR", "MID", "N", "E", "S", "W"])
+  var picks = picks_from(hypocenter(1.8, 0.0, 12.0), every_station)
   picks[0].time += 50ms * each(-8..9)
   picks[6].time += 50ms * each(-2..3)
   var search = Search.from(Fit.at(hypocenter(-3.0, 2.0, 5.0), picks, network(), edit times))

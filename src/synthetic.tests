@@ -34,6 +34,15 @@ pub fn network() -> Stations {
   ])
 }
 
+// FAR is first, so its picks are at positions 0 and 1.
+pub const every_station: List<Text> = ["FAR", "MID", "N", "E", "S", "W"]
+
+// How well a hypocenter explains picks on the network, in uniform rock.
+pub fn fit_at(location: Hypocenter, picks: [Pick]) -> Fit {
+  var times = half_space()
+  Fit.at(location, picks, network(), edit times)
+}
+
 // A P and an S pick at each station, timed along straight rays and not by the tables.
 pub fn picks_from(truth: Hypocenter, codes: [Text] = ["MID", "N", "E", "S", "W"]) -> List<Pick> {
   var picks = List<Pick>()
