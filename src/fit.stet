@@ -1,7 +1,7 @@
 // How well one hypocenter explains an event's picks.
 import ./catalog { Pick }
 import ./earth { Hypocenter, Place, Route }
-import ./grid { Grid }
+import ./grid { DepthRange, Grid }
 import ./least_squares { Equation, Vector }
 import ./stations { Stations }
 import ./tables { Query, TravelTime }
@@ -230,6 +230,19 @@ pub fn Fit.equations(self) -> List<Equation> {
   }
 
   equations
+}
+
+// The depths that are covered by every table that gives this fit a travel time.
+pub fn Fit.depth_limits(self, grids: [Grid]) -> DepthRange {
+  var limits = DepthRange { top: -F64.infinity(), bottom: F64.infinity() }
+  for reading in @readings {
+    :ray(ray) = reading.prediction else continue
+    range = grids[ray.table].depth_range()
+    limits.top = max(limits.top, range.top)
+    limits.bottom = min(limits.bottom, range.bottom)
+  }
+
+  limits
 }
 
 // The positions of the picks that have a travel time.

@@ -1,4 +1,4 @@
-import ./synthetic { fit_at, hypocenter, picks_from }
+import ./synthetic { fit_at, half_space, hypocenter, network, picks_from }
 
 test "an origin that's two seconds late makes every pick two seconds early" {
   fit = fit_at(hypocenter(0.0, 0.0, 10.0, 2s), picks_from(hypocenter(0.0, 0.0, 10.0)))
@@ -32,4 +32,18 @@ test "a pick with no travel time has a reason, and isn't summed" {
   expect inside.misfit_beside(outside)
     == inside.equations()[2..].sum(equation => equation.residual.powi(2))
   expect inside.misfit() > inside.misfit_beside(outside)
+}
+
+test "depth stays within all of the tables that an event uses, and no others" {
+  var times = half_space()
+  picks = picks_from(hypocenter(0.0, 0.0, 12.0))
+  short = Grid { phase: "S", distances: [0.0, 200.0], depths: [-3.0, 20.0], rows: [[], []] }
+  grids: List<Grid> = [times.grids[0], short]
+
+  both = Fit.at(hypocenter(0.0, 0.0, 10.0), picks, network(), edit times)
+  expect both.depth_limits(grids) == DepthRange { top: 0.0, bottom: 20.0 }
+  expect both.without(at => picks[at].phase == "S").depth_limits(grids)
+    == DepthRange { top: 0.0, bottom: 40.0 }
+  expect both.without(at => picks[at].phase == "P").depth_limits(grids)
+    == DepthRange { top: -3.0, bottom: 20.0 }
 }

@@ -13,6 +13,20 @@ pub data Cell { near: F64, far: F64, top: F64, bottom: F64, corners: [F64; 4] }
 // A cell, by the positions of its nearer and shallower nodes.
 pub data CellIndex { row: Size, column: Size }
 
+// The depths from `top` down to `bottom`, ends included.
+pub data DepthRange { top: F64, bottom: F64 }
+
+pub fn DepthRange.covers(self, depth: F64) -> Bool { @top <= depth <= @bottom }
+
+pub fn Grid.depth_range(self) -> DepthRange {
+  DepthRange { top: @depths[0], bottom: @depths[@depths.size - 1] }
+}
+
+// What the claims mean by a table that covers a depth.
+pub spec fn covers(grid: Grid, depth: F64) -> Bool {
+  grid.depths[0] <= depth <= grid.depths[grid.depths.size - 1]
+}
+
 // The nodes at `i` and `i + 1` bracket the value. As in the library, a value that's on a node is in
 // the interval that begins there, unless that's the last node.
 pub spec fn is_in_interval(nodes: [F64], i: Int, value: F64) -> Bool {

@@ -9,12 +9,11 @@ import system
 import tasks
 import ./catalog { Catalog }
 import ./fields { BadLine }
-import ./grid { Grid }
+import ./grid { Grid, covers }
 import ./rejection { ResidualLimit, solve_all }
 import ./relocation { Plan }
 import ./reports { Results, to_csv }
 import ./search { IterationLimit }
-import ./start { covers }
 import ./stations
 import ./travel_times { TravelTimes }
 
@@ -71,7 +70,7 @@ fn check_unused(folder: cli.File) {
 fn check_trial_depth(depth: F64, grids: [Grid]) {
   claim succeeds == any grid in grids { covers(grid, depth) }
 
-  if not grids.any(grid => grid.depths[0] <= depth <= grid.depths[grid.depths.size - 1]) {
+  if not grids.any(grid => grid.depth_range().covers(depth)) {
     fail bad_input("--trial-depth: no table covers a depth of {depth} km")
   }
 }

@@ -3,7 +3,7 @@ import ./catalog { Pick }
 import ./earth { Hypocenter }
 import ./enough_picks { are_comparable, can_locate, has_enough_picks, share_enough_picks }
 import ./fit { Fit, fit_stays_true, sum_of_squares }
-import ./search { IterationLimit, Search, depth_limits }
+import ./search { IterationLimit, Search }
 import ./start { Start }
 import ./stations { Stations }
 import ./travel_times { TravelTimes }
@@ -297,14 +297,14 @@ fn search_once(
     judge(start, search.fit, picks, stations)
   }
 
-  (top, bottom) = depth_limits(search.fit, times.grids)
+  limits = search.fit.depth_limits(times.grids)
   depth = search.fit.hypocenter.depth
   Outcome {
     start,
     end: proof_only(search.fit),
     worse_end: if verdict is :kept(:would_fit_worse) { search.fit } else { none },
     is_held_back: search.is_held_back and verdict is :moved(_) | :kept(:no_better_move),
-    is_at_depth_limit: verdict is :moved(_) and (depth == top or depth == bottom),
+    is_at_depth_limit: verdict is :moved(_) and (depth == limits.top or depth == limits.bottom),
     started_at_top: from is :at_top(_),
     verdict,
     iterations: search.iterations,

@@ -4,7 +4,7 @@ import ./catalog { Pick }
 import ./earth { Hypocenter, Place }
 import ./enough_picks { are_comparable, share_enough_picks }
 import ./fit { Fit, sum_of_squares }
-import ./grid { Grid }
+import ./grid { DepthRange, Grid }
 import ./least_squares { NormalEquations, Vector }
 import ./stations { Stations }
 import ./travel_times { TravelTimes }
@@ -236,18 +236,6 @@ spec fn differs_only_in_origin(next: Fit, trial: Fit) -> Bool {
     and identical(next.hypocenter.depth, trial.hypocenter.depth)
 }
 
-// The shallowest and the deepest that an event can be, in all of the tables that its picks use.
-pub fn depth_limits(fit: Fit, grids: [Grid]) -> (F64, F64) {
-  var top = -F64.infinity(), bottom = F64.infinity()
-  for reading in fit.readings {
-    :ray(ray) = reading.prediction else continue
-    depths = grids[ray.table].depths
-    (top, bottom) = (max(top, depths[0]), min(bottom, depths[depths.size - 1]))
-  }
-
-  (top, bottom)
-}
-
 // A step follows the slopes. A jump goes straight up or down, and then finds its epicenter there.
 type Candidate = step(Hypocenter) | jump(Hypocenter)
 
@@ -289,7 +277,8 @@ fn Candidate.fit(
 
   equations = NormalEquations.of(landing.without(at => current.gap(at) is not none).equations())
   move = equations.solve(dampings[0], 0.0, 0.0) else return landing
-  trial = Fit.at(moved(place, move, place.depth, place.depth), picks, stations, edit times)
+  same_depth = DepthRange { top: place.depth, bottom: place.depth }
+  trial = Fit.at(moved(place, move, same_depth), picks, stations, edit times)
   outside_queries += trial.count_outside()
   if trial.has_times_of(current) { trial } else { none }
 }
@@ -297,16 +286,16 @@ fn Candidate.fit(
 // The places to try, best first. They all have the old origin time.
 fn candidates(fit: Fit, grids: [Grid]) -> List<Candidate> {
   equations = NormalEquations.of(fit.equations())
-  (top, bottom) = depth_limits(fit, grids)
+  limits = fit.depth_limits(grids)
   depth = fit.hypocenter.depth
 
   // A table's slope jumps at each depth node, and no move that changes the depth may get past that.
   // So the later candidates hold the depth still.
   var found = List<Candidate>()
-  for (min_down, max_down) in [(top - depth, bottom - depth), (0.0, 0.0)] {
+  for (min_down, max_down) in [(limits.top - depth, limits.bottom - depth), (0.0, 0.0)] {
     for damping in dampings {
       move = equations.solve(damping, min_down, max_down) else continue
-      found.push_unique(:step(moved(fit.hypocenter, move, top, bottom)))
+      found.push_unique(:step(moved(fit.hypocenter, move, limits)))
     }
   }
 
@@ -319,7 +308,7 @@ fn candidates(fit: Fit, grids: [Grid]) -> List<Candidate> {
   for base in [depth.abs(), depth] {
     for jump in depth_jumps {
       move = Vector { east: 0.0, north: 0.0, down: base + jump - depth }
-      place = moved(fit.hypocenter, move, top, bottom)
+      place = moved(fit.hypocenter, move, limits)
       if place.depth != depth { found.push_unique(:jump(place)) }
     }
   }
@@ -343,11 +332,11 @@ fn has_doubtful_slopes(fit: Fit, grids: [Grid]) -> Bool {
 
 // A location is rounded to about a meter before it's tried, and not when it's written, so that the
 // catalog gets exactly the location that was judged.
-fn moved(from: Hypocenter, move: Vector, top: F64, bottom: F64) -> Hypocenter {
+fn moved(from: Hypocenter, move: Vector, limits: DepthRange) -> Hypocenter {
   place = from.place.moved(move.east, move.north)
   Hypocenter {
     place: Place { latitude: place.latitude.round_to(5), longitude: place.longitude.round_to(5) },
-    depth: (from.depth + move.down).round_to(3).clamp(top, bottom),
+    depth: (from.depth + move.down).round_to(3).clamp(limits.top, limits.bottom),
     origin: from.origin,
   }
 }

@@ -51,18 +51,6 @@ test "an event that's below the tables stops at their edge" {
   expect search.fit.hypocenter.depth == 40.0 and search.outside_queries == 0
 }
 
-test "depth stays within all of the tables that an event uses, and no others" {
-  var times = half_space()
-  picks = picks_from(hypocenter(0.0, 0.0, 12.0))
-  short = Grid { phase: "S", distances: [0.0, 200.0], depths: [-3.0, 20.0], rows: [[], []] }
-  grids: List<Grid> = [times.grids[0], short]
-
-  both = Fit.at(hypocenter(0.0, 0.0, 10.0), picks, network(), edit times)
-  expect depth_limits(both, grids) == (0.0, 20.0)
-  expect depth_limits(both.without(at => picks[at].phase == "S"), grids) == (0.0, 40.0)
-  expect depth_limits(both.without(at => picks[at].phase == "P"), grids) == (-3.0, 20.0)
-}
-
 test "the moves that change depth are followed by some that hold it still" {
   var times = half_space()
   picks = picks_from(hypocenter(0.0, 0.0, 25.0))

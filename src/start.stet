@@ -2,16 +2,13 @@
 // the shallowest depth that they all cover.
 import ./catalog { Event }
 import ./earth { Hypocenter }
-import ./grid { Grid }
+import ./grid { DepthRange, Grid, covers }
 
 // An event may start this many kilometers below its catalog depth. The extra micrometer is for
 // rounding, which makes 8.3 - 3.3 more than 5.
 const max_drop = 5.000_000_001
 
 pub type Start = as_listed | at_top(F64) | outside_tables
-
-// The depths that a table covers.
-data Span { top: F64, bottom: F64 }
 
 pub fn Start.of(event: Event, grids: [Grid]) -> Start {
   // An event that any of its tables covers is left at its own depth, as is one that has none.
@@ -25,16 +22,16 @@ pub fn Start.of(event: Event, grids: [Grid]) -> Start {
     every grid in grids { not is_just_above(event, grid.depths[0], grids) }
   }
 
-  spans = spans_for(event, grids)
+  ranges = depth_ranges_for(event, grids)
   depth = event.hypocenter.depth
-  if spans.is_empty() or spans.any(span => span.covers(depth)) { return :as_listed }
+  if ranges.is_empty() or ranges.any(range => range.covers(depth)) { return :as_listed }
 
-  var top = spans[0].top
-  for span in spans {
-    if span.top > top { top = span.top }
+  var top = ranges[0].top
+  for range in ranges {
+    if range.top > top { top = range.top }
   }
 
-  if top - depth <= max_drop and spans.all(span => depth < span.top and span.covers(top)) {
+  if top - depth <= max_drop and ranges.all(range => depth < range.top and range.covers(top)) {
     :at_top(top)
   } else {
     :outside_tables
@@ -55,10 +52,6 @@ spec fn is_table_of(grid: Grid, event: Event) -> Bool {
   any pick in event.picks { pick.phase == grid.phase }
 }
 
-pub spec fn covers(grid: Grid, depth: F64) -> Bool {
-  grid.depths[0] <= depth <= grid.depths[grid.depths.size - 1]
-}
-
 pub fn Start.hypocenter(self, event: Event) -> Hypocenter {
   // Only the depth may differ from the catalog's, and only for an event that starts at its top.
   claim identical(result.place, event.hypocenter.place) and result.origin == event.hypocenter.origin
@@ -67,11 +60,9 @@ pub fn Start.hypocenter(self, event: Event) -> Hypocenter {
   if self is :at_top(depth) { Hypocenter { ..event.hypocenter, depth } } else { event.hypocenter }
 }
 
-fn spans_for(event: Event, grids: [Grid]) -> List<Span> {
+fn depth_ranges_for(event: Event, grids: [Grid]) -> List<DepthRange> {
   grids.filter_map(grid => {
     if not event.picks.any(pick => pick.phase == grid.phase) { return none }
-    Span { top: grid.depths[0], bottom: grid.depths[grid.depths.size - 1] }
+    grid.depth_range()
   })
 }
-
-fn Span.covers(self, depth: F64) -> Bool { @top <= depth <= @bottom }
