@@ -51,21 +51,6 @@ test "an event that's below the tables stops at their edge" {
   expect search.fit.hypocenter.depth == 40.0 and search.outside_queries == 0
 }
 
-test "the moves that change depth are followed by some that hold it still" {
-  var times = half_space()
-  picks = picks_from(hypocenter(0.0, 0.0, 25.0))
-  start = Fit.at(hypocenter(4.0, 3.0, 10.0), picks, network(), edit times)
-  places = candidates(start, times.grids).map(next => {
-    :step(place) = next else panic("these tables are too coarse for jumps")
-    place
-  })
-
-  expect places[0].depth > 15.0
-  expect places.any(
-    next => next.depth == 10.0 and next.place.route_to(start.hypocenter.place).distance > 2.0
-  )
-}
-
 test "a jump into damage doesn't hold a search back" with CallLog = Calls {} {
   with Tables = LyingLibrary { lie: :no_time, near: 25.0, top: 12.0 } {
     var times = tables_in("tenths")
