@@ -3,8 +3,8 @@ import ./catalog { Event, Pick }
 import ./enough_picks { has_enough_without, leaves_enough }
 import ./fit { Fit, fit_stays_true }
 import ./least_squares { mean }
+import ./placement { Placement }
 import ./relocation { Outcome, Plan, outcome_stays_true, relocate }
-import ./start { Start }
 import ./stations { Stations }
 import ./travel_times { TravelTimes }
 
@@ -49,16 +49,16 @@ pub spec fn Solution.is_true_to(
   times: TravelTimes,
 ) -> Bool {
   picks = event.picks
-  from = Start.of(event, times.grids)
+  placement = Placement.of(event, times.grids)
   remaining = unrejected(@rejected, picks.size)
-  identical(@start.hypocenter, from.hypocenter(event))
+  identical(@start.hypocenter, placement.hypocenter(event))
     and @start.is_true_to(picks, stations, times)
     and @revised.is_true_to(picks, stations, times)
     and may_reject(@rejected, @start, picks, stations)
-    and @outcome.is_true_to(from, picks_at(remaining, picks), stations, times)
+    and @outcome.is_true_to(placement, picks_at(remaining, picks), stations, times)
     and is_part_of(@outcome.start, @start, remaining)
-    and if @outcome.verdict is :moved(end) {
-      is_part_of(end, @revised, remaining)
+    and if @outcome.verdict is :moved {
+      is_part_of(@outcome.end, @revised, remaining)
     } else {
       identical(@revised, @start)
     }
@@ -156,7 +156,7 @@ data Attempt { rejected: List<Size>, remaining: List<Size>, outcome: Outcome }
 
 spec fn Attempt.is_true_to(
   self,
-  from: Start,
+  placement: Placement,
   start: Fit,
   picks: [Pick],
   stations: Stations,
@@ -165,24 +165,24 @@ spec fn Attempt.is_true_to(
   opaque
   @remaining == unrejected(@rejected, picks.size)
     and is_part_of(@outcome.start, start, @remaining)
-    and @outcome.is_true_to(from, picks_at(@remaining, picks), stations, times)
+    and @outcome.is_true_to(placement, picks_at(@remaining, picks), stations, times)
 }
 
 proof fn attempt_stays_true(
   attempt: Attempt,
-  from: Start,
+  placement: Placement,
   start: Fit,
   picks: [Pick],
   stations: Stations,
   earlier: TravelTimes,
   times: TravelTimes,
 ) {
-  require attempt.is_true_to(from, start, picks, stations, earlier), times.follows(earlier)
-  claim attempt.is_true_to(from, start, picks, stations, times)
+  require attempt.is_true_to(placement, start, picks, stations, earlier), times.follows(earlier)
+  claim attempt.is_true_to(placement, start, picks, stations, times)
 
   outcome_stays_true(
     attempt.outcome,
-    from,
+    placement,
     picks_at(attempt.remaining, picks),
     stations,
     earlier,
@@ -232,13 +232,13 @@ fn solve(
   }
 
   picks = event.picks
-  from = Start.of(event, times.grids)
-  start = Fit.at(from.hypocenter(event), picks, stations, edit times)
-  var best = relocate_without([], from, start, picks, stations, edit times, plan)
+  placement = Placement.of(event, times.grids)
+  start = Fit.at(placement.hypocenter(event), picks, stations, edit times)
+  var best = relocate_without([], placement, start, picks, stations, edit times, plan)
   var outside_queries = best.outcome.outside_queries
   while best.exceeds(best.outcome.evidence(), max_residual) {
     invariant times.follows(old times) and start.is_true_to(picks, stations, times)
-    invariant best.is_true_to(from, start, picks, stations, times)
+    invariant best.is_true_to(placement, start, picks, stations, times)
     invariant may_reject(best.rejected, start, picks, stations) and best.was_made(picks, plan)
 
     suspects = best.worst_that_can_go(start, picks, stations)
@@ -250,17 +250,22 @@ fn solve(
       invariant times.follows(old times) and start.is_true_to(picks, stations, times)
 
       // Any of the attempts may become the best, so each has what the outer loop needs.
-      invariant every tried in attempts { tried.is_true_to(from, start, picks, stations, times) }
+      invariant every tried in attempts {
+        tried.is_true_to(placement, start, picks, stations, times)
+      }
+
       invariant every tried in attempts {
         may_reject(tried.rejected, start, picks, stations) and tried.was_made(picks, plan)
       }
 
       rejected = (copy best.rejected) + [suspect.at]
       spec earlier = times
-      attempt = relocate_without(rejected, from, start, picks, stations, edit times, plan)
+      attempt = relocate_without(rejected, placement, start, picks, stations, edit times, plan)
       proof fit_stays_true(start, picks, stations, earlier, times)
-      prove every tried in attempts { tried.is_true_to(from, start, picks, stations, times) } by {
-        attempt_stays_true(tried, from, start, picks, stations, earlier, times)
+      prove every tried in attempts {
+        tried.is_true_to(placement, start, picks, stations, times)
+      } by {
+        attempt_stays_true(tried, placement, start, picks, stations, earlier, times)
       }
 
       outside_queries += attempt.outcome.outside_queries
@@ -271,7 +276,7 @@ fn solve(
   }
 
   revised = best.fit_of_every_pick(start, picks, stations, edit times)
-  if best.outcome.verdict is :moved(_) {
+  if best.outcome.verdict is :moved {
     outside_queries += best.rejected.count(at => revised.gap(at) is some(:outside_grid))
   }
 
@@ -296,7 +301,7 @@ fn Attempt.exceeds(self, fit: Fit, max_residual: ResidualLimit?) -> Bool {
 // The relocation isn't given the rejected picks at all, so they can have no say in it.
 fn relocate_without(
   rejected: List<Size>,
-  from: Start,
+  placement: Placement,
   start: Fit,
   picks: [Pick],
   stations: Stations,
@@ -307,7 +312,8 @@ fn relocate_without(
 
   claim times.follows(old times)
   claim if succeeds {
-    identical(result.rejected, rejected) and result.is_true_to(from, start, picks, stations, times)
+    identical(result.rejected, rejected)
+      and result.is_true_to(placement, start, picks, stations, times)
   }
 
   claim relocate.calls.size == 1
@@ -316,7 +322,7 @@ fn relocate_without(
 
   remaining = positions_except(rejected, picks.size)
   outcome = relocate(
-    from,
+    placement,
     Fit { hypocenter: start.hypocenter, readings: remaining.map(at => start.readings[at]) },
     remaining.map(at => picks[at]),
     stations,
@@ -383,19 +389,20 @@ fn Attempt.fit_of_every_pick(
   edit times: TravelTimes,
 ) -> Fit {
   proved require start.is_true_to(picks, stations, times),
-    any from: Start { @is_true_to(from, start, picks, stations, times) }
+    any placement: Placement { @is_true_to(placement, start, picks, stations, times) }
 
   claim times.follows(old times)
   claim if succeeds {
     result.is_true_to(picks, stations, times)
-      and if @outcome.verdict is :moved(end) {
-        is_part_of(end, result, @remaining)
+      and if @outcome.verdict is :moved {
+        is_part_of(@outcome.end, result, @remaining)
       } else {
         identical(result, start)
       }
   }
 
-  :moved(end) = @outcome.verdict else return start
+  if @outcome.verdict is not :moved { return start }
+  end = @outcome.end
   if @rejected.is_empty() { return end }
 
   // The others keep the readings that were judged, even if the library has failed there since.

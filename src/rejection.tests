@@ -115,6 +115,7 @@ test "however bad its picks are, an event ends where it would without the reject
 
   twin = solution_of(listed, rest, none, trial_depth)
   expect solution.outcome.verdict == twin.outcome.verdict
+    and solution.outcome.end == twin.outcome.end
     and solution.outcome.iterations == twin.outcome.iterations
   expect solution.revised.hypocenter == twin.revised.hypocenter
   expect solution.rejected.is_empty() or solution.outcome.verdict != :kept(:too_few_picks)

@@ -3,8 +3,8 @@ import ./catalog { Pick }
 import ./earth { Hypocenter }
 import ./enough_picks { are_comparable, can_locate, has_enough_picks, share_enough_picks }
 import ./fit { Fit, fit_stays_true, sum_of_squares }
+import ./placement { Placement }
 import ./search { IterationLimit, Search }
-import ./start { Start }
 import ./stations { Stations }
 import ./travel_times { TravelTimes }
 
@@ -20,14 +20,13 @@ pub table Reason  | message: Str {
   would_fit_worse | "the new location would have a larger sum of squared residuals"
 }
 
-pub type Verdict = moved(Fit) | kept(Reason)
+pub type Verdict = moved | kept(Reason)
 
-// `end` is where the search ended, whether or not the event was moved there. `worse_end` keeps
-// it for rejecting, if it was turned down for its fit.
+// `end` is where the search ended, whether or not the event was moved there. It's the start if
+// there was no search.
 pub type Outcome {
   pub readonly start: Fit,
-  end: ProofOnly<Fit>,
-  worse_end: Fit?,
+  pub readonly end: Fit,
   pub readonly verdict: Verdict,
   pub readonly iterations: Int,
   pub readonly outside_queries: Int,
@@ -36,24 +35,19 @@ pub type Outcome {
   pub readonly is_at_depth_limit: Bool,
   pub readonly started_at_top: Bool,
 }
-  claim if @verdict is :moved(end) { fits_no_worse(end, @start) }
-  claim if @verdict is :kept(:would_fit_worse) {
-    @worse_end is some(end) and identical(end, @end)
-  } else {
-    @worse_end is none
-  }
+  claim if @verdict is :moved { fits_no_worse(@end, @start) }
 
 // The outcome is that of these picks, and its verdict gives the true reason.
 pub spec fn Outcome.is_true_to(
   self,
-  from: Start,
+  placement: Placement,
   picks: [Pick],
   stations: Stations,
   times: TravelTimes,
 ) -> Bool {
   can_move = has_enough_picks(@start, picks, stations)
-  @started_at_top == (from is :at_top(_))
-    and (@verdict is :kept(:outside_tables)) == (from is :outside_tables)
+  @started_at_top == (placement is :at_top(_))
+    and (@verdict is :kept(:outside_tables)) == (placement is :outside_tables)
     and @start.is_true_to(picks, stations, times)
     and @end.is_true_to(picks, stations, times)
     and match @verdict {
@@ -68,14 +62,14 @@ pub spec fn Outcome.is_true_to(
 
 pub proof fn outcome_stays_true(
   outcome: Outcome,
-  from: Start,
+  placement: Placement,
   picks: [Pick],
   stations: Stations,
   earlier: TravelTimes,
   times: TravelTimes,
 ) {
-  require outcome.is_true_to(from, picks, stations, earlier), times.follows(earlier)
-  claim outcome.is_true_to(from, picks, stations, times)
+  require outcome.is_true_to(placement, picks, stations, earlier), times.follows(earlier)
+  claim outcome.is_true_to(placement, picks, stations, times)
 
   fit_stays_true(outcome.start, picks, stations, earlier, times)
 
@@ -86,9 +80,7 @@ pub proof fn outcome_stays_true(
 // The verdict that's due to a search that has left its start.
 spec fn is_fair(verdict: Verdict, start: Fit, end: Fit, picks: [Pick], stations: Stations) -> Bool {
   match verdict {
-    :moved(fit) => identical(fit, end)
-      and share_enough_picks(start, end, picks, stations)
-      and fits_no_worse(end, start)
+    :moved => share_enough_picks(start, end, picks, stations) and fits_no_worse(end, start)
     :kept(:would_fit_worse) =>
       share_enough_picks(start, end, picks, stations) and not fits_no_worse(end, start)
     :kept(:loses_picks) => not share_enough_picks(start, end, picks, stations)
@@ -123,7 +115,7 @@ spec fn Outcome.is_same_as(self, other: Outcome) -> Bool {
 
 // Moves an event from its start, by these picks alone.
 pub fn relocate(
-  from: Start,
+  placement: Placement,
   take start: Fit,
   picks: [Pick],
   stations: Stations,
@@ -134,18 +126,18 @@ pub fn relocate(
 
   claim times.follows(old times)
   claim if succeeds {
-    identical(result.start, old start) and result.is_true_to(from, picks, stations, times)
+    identical(result.start, old start) and result.is_true_to(placement, picks, stations, times)
   }
 
   // The searches only differ in where they begin. The first begins at the start.
   claim search_once.calls.size <= 2
-  claim before search_once(kind, listed, trial, given, _, _, limit) {
-    identical(kind, from)
+  claim before search_once(kind, listed, trial_fit, given, _, _, limit) {
+    identical(kind, placement)
       and identical(listed, old start)
       and identical(given, picks)
       and limit == plan.max_iterations
-      and (trial is none) == (search_once.calls.size == 0)
-      and if trial is some(first) {
+      and (trial_fit is none) == (search_once.calls.size == 0)
+      and if trial_fit is some(first) {
         is_at_trial_depth(first.hypocenter, listed.hypocenter, plan.trial_depth)
       } else {
         true
@@ -154,19 +146,20 @@ pub fn relocate(
 
   // No relocation fits worse with a trial depth than without one.
   claim if succeeds {
-    any search_once(_, _, trial, _, _, _, _) returned plain {
-      trial is none and (result.is_same_as(plain) or fits_better(result.revised(), plain.revised()))
+    any search_once(_, _, trial_fit, _, _, _, _) returned plain {
+      trial_fit is none
+        and (result.is_same_as(plain) or fits_better(result.revised(), plain.revised()))
     }
   }
 
   // If the event can't move, or has no other depth to go to, the first search is all that's done.
-  spec stays = from is :outside_tables
+  spec stays = placement is :outside_tables
     or not has_enough_picks(old start, picks, stations)
     or plan.trial_depth is none
     or plan.trial_depth == (old start).hypocenter.depth
   claim if succeeds and stays {
     search_once.calls.size == 1
-      and fit_at_depth.calls.size == 0
+      and fit_at_trial_depth.calls.size == 0
       and any search_once(_, _, _, _, _, _, _) returned plain { identical(result, plain) }
   }
 
@@ -174,47 +167,50 @@ pub fn relocate(
   // gives the outcome exactly if it beats the first.
   claim if succeeds and not stays {
     any search_once(_, _, nowhere, _, _, _, _) returned plain {
-      nowhere is none and any fit_at_depth(_, _, _, _, _) returned trial {
-        is_at_trial_depth(trial.hypocenter, plain.start.hypocenter, plan.trial_depth)
-          and trial.is_true_to(picks, stations, times)
-          and if trial.has_times_of(plain.start) {
+      nowhere is none and any fit_at_trial_depth(_, _, _, _, _) returned trial_fit {
+        is_at_trial_depth(trial_fit.hypocenter, plain.start.hypocenter, plan.trial_depth)
+          and trial_fit.is_true_to(picks, stations, times)
+          and if trial_fit.has_times_of(plain.start) {
             any search_once(_, _, first, _, _, _, _) returned second {
-              identical(first, some(trial))
+              identical(first, some(trial_fit))
                 and result.is_same_as(if second.beats(plain) { second } else { plain })
                 and result.outside_queries == plain.outside_queries + second.outside_queries
             }
           } else {
             result.is_same_as(plain)
-              and result.outside_queries == plain.outside_queries + trial.count_outside()
+              and result.outside_queries == plain.outside_queries + trial_fit.count_outside()
           }
       }
     }
   }
 
   // Only the trial depth can move an event in no iterations.
-  claim if succeeds and result.iterations == 0 and result.verdict is :moved(end) {
-    is_at_trial_depth(end.hypocenter, result.start.hypocenter, plan.trial_depth)
+  claim if succeeds and result.iterations == 0 and result.verdict is :moved {
+    is_at_trial_depth(result.end.hypocenter, result.start.hypocenter, plan.trial_depth)
   }
 
-  plain = search_once(from, start, none, picks, stations, edit times, plan.max_iterations)
+  plain = search_once(placement, start, none, picks, stations, edit times, plan.max_iterations)
   depth = plan.trial_depth else return plain
   can_move = plain.verdict is not :kept(:outside_tables | :too_few_picks)
   if not can_move or depth == plain.start.hypocenter.depth { return plain }
 
   spec earlier = times
-  trial = fit_at_depth(plain.start.hypocenter, depth, picks, stations, edit times)
-  proof outcome_stays_true(plain, from, picks, stations, earlier, times)
-  if not trial.has_times_of(plain.start) {
-    return Outcome { ..plain, outside_queries: plain.outside_queries + trial.count_outside() }
+  trial_fit = fit_at_trial_depth(plain.start.hypocenter, depth, picks, stations, edit times)
+  proof outcome_stays_true(plain, placement, picks, stations, earlier, times)
+  if not trial_fit.has_times_of(plain.start) {
+    return Outcome { ..plain, outside_queries: plain.outside_queries + trial_fit.count_outside() }
   }
 
-  second = search_once(from, plain.start, trial, picks, stations, edit times, plan.max_iterations)
+  second =
+    search_once(placement, plain.start, trial_fit, picks, stations, edit times, plan.max_iterations)
   outside_queries = plain.outside_queries + second.outside_queries
   best = if second.beats(plain) { second } else { plain }
   Outcome { ..best, outside_queries }
 }
 
-fn fit_at_depth(
+// The searches call `Fit.at` too. This call has its own name so that `relocate`'s claims can tell
+// it from theirs.
+fn fit_at_trial_depth(
   start: Hypocenter,
   depth: F64,
   picks: [Pick],
@@ -228,46 +224,47 @@ fn fit_at_depth(
 fn Outcome.beats(self, other: Outcome) -> Bool {
   require @start.readings.size == other.start.readings.size
 
-  claim result == (@verdict is :moved(end) and fits_better(end, other.revised()))
+  claim result == (@verdict is :moved and fits_better(@end, other.revised()))
 
-  :moved(end) = @verdict else return false
+  if @verdict is not :moved { return false }
   rival = other.revised()
-  end.misfit_beside(rival) < rival.misfit_beside(end) and end.misfit() < rival.misfit()
+  @end.misfit_beside(rival) < rival.misfit_beside(@end) and @end.misfit() < rival.misfit()
 }
 
-// Searches from `trial`, or else from the start, and judges the end against the start.
+// Searches from `trial_fit`, or else from the start, and judges the end against the start.
 fn search_once(
-  from: Start,
+  placement: Placement,
   take start: Fit,
-  trial: Fit?,
+  trial_fit: Fit?,
   picks: [Pick],
   stations: Stations,
   edit times: TravelTimes,
   max_iterations: IterationLimit,
 ) -> Outcome {
   proved require start.is_true_to(picks, stations, times)
-  proved require if trial is some(first) {
+  proved require if trial_fit is some(first) {
     first.is_true_to(picks, stations, times) and first.hypocenter.depth != start.hypocenter.depth
   }
 
   claim times.follows(old times)
   claim if succeeds {
-    identical(result.start, old start) and result.is_true_to(from, picks, stations, times)
+    identical(result.start, old start) and result.is_true_to(placement, picks, stations, times)
   }
 
   // An event with enough picks is searched for once, and the outcome has that search's results.
   claim Search.run.calls.size <= 1
   claim if succeeds and result.verdict is not :kept(:outside_tables | :too_few_picks) {
     any Search.run(first, _, _, _, limit) returned search {
-      identical(first, trial else result.start)
+      identical(first, trial_fit else result.start)
         and limit == max_iterations
         and identical(search.fit, result.end)
         and search.iterations == result.iterations
         and search.outside_queries == result.outside_queries
-        and (result.verdict is :kept(:no_better_move)) == (search.iterations == 0 and trial is none)
+        and (result.verdict is :kept(:no_better_move))
+          == (search.iterations == 0 and trial_fit is none)
         and search.is_settled != result.ran_out_of_iterations
         and result.is_held_back
-          == (search.is_held_back and result.verdict is :moved(_) | :kept(:no_better_move))
+          == (search.is_held_back and result.verdict is :moved | :kept(:no_better_move))
     }
   }
 
@@ -276,22 +273,22 @@ fn search_once(
     identical(times, old times) and result.outside_queries == result.start.count_outside()
   }
 
-  claim if succeeds and result.iterations == 0 and result.verdict is :moved(end) {
-    identical(trial, some(end))
+  claim if succeeds and result.iterations == 0 and result.verdict is :moved {
+    identical(trial_fit, some(result.end))
   }
 
-  can_move = from is not :outside_tables and can_locate(start, picks, stations)
+  can_move = placement is not :outside_tables and can_locate(start, picks, stations)
   search = if can_move {
-    Search.run(trial else start, picks, stations, edit times, max_iterations)
+    Search.run(trial_fit else start, picks, stations, edit times, max_iterations)
   } else {
     Search.from(start)
   }
 
-  verdict: Verdict = if from is :outside_tables {
+  verdict: Verdict = if placement is :outside_tables {
     :kept(:outside_tables)
   } else if not can_move {
     :kept(:too_few_picks)
-  } else if search.iterations == 0 and trial is none {
+  } else if search.iterations == 0 and trial_fit is none {
     :kept(:no_better_move)
   } else {
     judge(start, search.fit, picks, stations)
@@ -301,11 +298,10 @@ fn search_once(
   depth = search.fit.hypocenter.depth
   Outcome {
     start,
-    end: proof_only(search.fit),
-    worse_end: if verdict is :kept(:would_fit_worse) { search.fit } else { none },
-    is_held_back: search.is_held_back and verdict is :moved(_) | :kept(:no_better_move),
-    is_at_depth_limit: verdict is :moved(_) and (depth == limits.top or depth == limits.bottom),
-    started_at_top: from is :at_top(_),
+    end: search.fit,
+    is_held_back: search.is_held_back and verdict is :moved | :kept(:no_better_move),
+    is_at_depth_limit: verdict is :moved and (depth == limits.top or depth == limits.bottom),
+    started_at_top: placement is :at_top(_),
     verdict,
     iterations: search.iterations,
     outside_queries: search.outside_queries,
@@ -324,12 +320,12 @@ fn judge(start: Fit, end: Fit, picks: [Pick], stations: Stations) -> Verdict {
   if not are_comparable(start, end, picks, stations) { return :kept(:loses_picks) }
   is_no_worse =
     end.misfit_beside(start) <= start.misfit_beside(end) and end.misfit() <= start.misfit()
-  if is_no_worse { :moved(end) } else { :kept(:would_fit_worse) }
+  if is_no_worse { :moved } else { :kept(:would_fit_worse) }
 }
 
 // The fit of the new location, or of the start if the event is kept.
 pub fn Outcome.revised(self) -> read Fit {
-  if @verdict is :moved(fit) { fit } else { @start }
+  if @verdict is :moved { @end } else { @start }
 }
 
 // The fit whose residuals show which picks may be wrong. A pick that makes the new location fit
@@ -341,12 +337,12 @@ pub fn Outcome.evidence(self) -> read Fit {
     identical(result, @revised())
   }
 
-  if @worse_end is some(end) { end } else { @revised() }
+  if @verdict is :kept(:would_fit_worse) { @end } else { @revised() }
 }
 
 pub fn Outcome.new_hypocenter(self) -> Hypocenter? {
   claim (result is none) == (@verdict is :kept(_))
-  claim if @verdict is :moved(end) { identical(result, some(end.hypocenter)) }
+  claim if @verdict is :moved { identical(result, some(@end.hypocenter)) }
 
-  if @verdict is :moved(fit) { fit.hypocenter } else { none }
+  if @verdict is :moved { @end.hypocenter } else { none }
 }

@@ -14,11 +14,15 @@ fn outcome_of(
 ) -> Outcome {
   var times = half_space()
   event = Event { id: "a", line: 0, hypocenter: start, picks }
-  from = Start.of(event, times.grids)
-  relocate(from, fit_at(from.hypocenter(event), picks), picks, network(), edit times, Plan {
-    trial_depth,
-    max_iterations,
-  })
+  placement = Placement.of(event, times.grids)
+  relocate(
+    placement,
+    fit_at(placement.hypocenter(event), picks),
+    picks,
+    network(),
+    edit times,
+    Plan { trial_depth, max_iterations },
+  )
 }
 
 test "a relocated event has nowhere better to go" {
@@ -33,7 +37,7 @@ test "a relocated event has nowhere better to go" {
 test "an event needs four picks from three stations" {
   (start, truth) = (hypocenter(2.0, 1.0, 10.0), hypocenter(0.0, 0.0, 12.0))
   picks = picks_from(truth, ["N", "E", "W"])
-  expect outcome_of(start, picks[1..5]).verdict is :moved(_)
+  expect outcome_of(start, picks[1..5]).verdict is :moved
 
   too_few: List<Pick> = each([], picks[..4], [picks[0], picks[2], picks[4]])
   outcome = outcome_of(start, too_few)
@@ -45,7 +49,7 @@ test "a move can't leave an event with three picks and a repeat" {
   p_picks = picks_from(hypocenter(20.0, 0.0, 12.0), ["FAR", "N", "E", "S", "S"])
     .filter(pick => pick.phase == "P")
   outcome = outcome_of(hypocenter(0.0, 0.0, 12.0), p_picks)
-  expect outcome.verdict is :moved(_) and outcome.revised().gap(0) is none
+  expect outcome.verdict is :moved and outcome.revised().gap(0) is none
 }
 
 test "an event that's far above the tables isn't extrapolated" {
@@ -70,7 +74,7 @@ test "stopping early, and stopping at the tables' edge, are both noted" {
   expect outcome_of(start, picks).is_at_depth_limit
 
   early = outcome_of(start, picks, max_iterations: 1)
-  expect early.verdict is :moved(_) and early.iterations == 1 and early.ran_out_of_iterations
+  expect early.verdict is :moved and early.iterations == 1 and early.ran_out_of_iterations
 }
 
 test "stopping at the top of the tables is noted too" {
@@ -225,8 +229,10 @@ test "in a layered crust, no event fits worse with a trial depth than without on
   outcome = relocate(:as_listed, start, picks, network(), edit times, plan)
 
   // The option only changes an event's fate for a strictly better fit.
-  if outcome.verdict != without.verdict or outcome.iterations != without.iterations {
-    (end, plain) = (outcome.revised(), without.revised())
+  (end, plain) = (outcome.revised(), without.revised())
+  if end != plain
+      or outcome.verdict != without.verdict
+      or outcome.iterations != without.iterations {
     expect end.misfit() < plain.misfit() and end.misfit_beside(plain) < plain.misfit_beside(end)
   }
 }

@@ -4,8 +4,8 @@ import ./catalog { Catalog, Event, Pick, hypocenter_on }
 import ./earth { Hypocenter }
 import ./fit { Fit, Gap, is_outside_grid }
 import ./least_squares { mean }
+import ./placement { Placement }
 import ./rejection { Solution, are_solutions_of }
-import ./start { Start }
 import ./stations { Stations }
 import ./travel_times { TravelTimes }
 
@@ -49,7 +49,7 @@ fn Results.revised_lines(self) -> List<Text> {
   claim every at, event in @catalog.events {
     written = hypocenter_on(result[event.line], event.id)
     match @solutions[at].outcome.verdict {
-      :moved(fit) => written == fit.hypocenter
+      :moved => written == @solutions[at].outcome.end.hypocenter
       :kept(_) => identical(written, some(event.hypocenter))
     }
   }
@@ -74,7 +74,7 @@ pub fn Results.damage_report(self) -> List<Text> {
 }
 
 pub fn Results.summary(self, counts_rejected: Bool) -> Text {
-  moved = @solutions.count(solution => solution.outcome.verdict is :moved(_))
+  moved = @solutions.count(solution => solution.outcome.verdict is :moved)
   skipped = @solutions.sum(solution => solution.count(:skipped))
   rejected = @solutions.sum(solution => solution.count(:rejected))
   ending = if counts_rejected { ", {rejected.with_commas()} rejected" } else { "" }
@@ -100,7 +100,7 @@ spec fn is_row_of(row: Row, event: Event, solution: Solution) -> Bool {
     and outside_queries.bytes == signed_decimal(solution.outside_queries)
     and not (outcome.is_held_back and reason.is_empty())
     and match outcome.verdict {
-      :moved(_) => status == "relocated"
+      :moved => status == "relocated"
       :kept(why) => status == "kept" and why.message.bytes.is_prefix_of(reason.bytes)
     }
 }
@@ -114,7 +114,7 @@ fn event_row(event: Event, solution: Solution) -> Row {
   (from, to) = (event.hypocenter, outcome.new_hypocenter() else event.hypocenter)
   [
     event.id,
-    if outcome.verdict is :moved(_) { "relocated" } else { "kept" },
+    if outcome.verdict is :moved { "relocated" } else { "kept" },
     "{outcome.iterations}",
     from.place.route_to(to.place).distance.hypot(to.depth - from.depth).to_fixed(3),
     "{solution.count(:used)}",
@@ -254,16 +254,16 @@ pub fn Results.skipped_pick_rows(self) -> List<Row> {
 
   // By the tables' own nodes, no pick is outside a grid without a row that says so.
   claim every at, event in @catalog.events {
-    @lists_outside(result, event, "start", Start.of(event, @times.grids).hypocenter(event))
-      and if @solutions[at].outcome.verdict is :moved(fit) {
-        @lists_outside(result, event, "revised", fit.hypocenter)
+    @lists_outside(result, event, "start", Placement.of(event, @times.grids).hypocenter(event))
+      and if @solutions[at].outcome.verdict is :moved {
+        @lists_outside(result, event, "revised", @solutions[at].outcome.end.hypocenter)
       } else {
         true
       }
   } by {
     // Each fit is true to the tables, so such a pick is one of its gaps.
     outside_is_a_gap(self, result, event, "start", @solutions[at].start)
-    if @solutions[at].outcome.verdict is :moved(_) {
+    if @solutions[at].outcome.verdict is :moved {
       outside_is_a_gap(self, result, event, "revised", @solutions[at].revised)
     }
   }
@@ -272,7 +272,7 @@ pub fn Results.skipped_pick_rows(self) -> List<Row> {
   for at, event in @catalog.events {
     solution = @solutions[at]
     add_gaps(edit rows, event, "start", solution.start, @stations)
-    if solution.outcome.verdict is :moved(_) {
+    if solution.outcome.verdict is :moved {
       add_gaps(edit rows, event, "revised", solution.revised, @stations)
     }
   }
@@ -302,7 +302,7 @@ proof fn outside_is_a_gap(results: Results, rows: [Row], event: Event, location:
 
 spec fn lists_gaps_of(rows: [Row], event: Event, solution: Solution) -> Bool {
   lists_gaps(rows, event, "start", solution.start)
-    and if solution.outcome.verdict is :moved(_) {
+    and if solution.outcome.verdict is :moved {
       lists_gaps(rows, event, "revised", solution.revised)
     } else {
       true
@@ -330,7 +330,7 @@ spec fn lists(rows: [Row], event: Event, pick: Pick, location: Str, gap: Gap) ->
 
 spec fn count_gaps_of(solution: Solution) -> Int {
   count_gaps(solution.start)
-    + if solution.outcome.verdict is :moved(_) { count_gaps(solution.revised) } else { 0 }
+    + if solution.outcome.verdict is :moved { count_gaps(solution.revised) } else { 0 }
 }
 
 spec fn count_gaps(fit: Fit) -> Int { fit.readings.count(reading => reading.prediction is :gap(_)) }

@@ -8,9 +8,10 @@ import ./grid { DepthRange, Grid, covers }
 // rounding, which makes 8.3 - 3.3 more than 5.
 const max_drop = 5.000_000_001
 
-pub type Start = as_listed | at_top(F64) | outside_tables
+// Where an event starts, given how its catalog depth lies against its tables.
+pub type Placement = as_listed | at_top(F64) | outside_tables
 
-pub fn Start.of(event: Event, grids: [Grid]) -> Start {
+pub fn Placement.of(event: Event, grids: [Grid]) -> Placement {
   // An event that any of its tables covers is left at its own depth, as is one that has none.
   claim (result is :as_listed)
     == ((every grid in grids { not is_table_of(grid, event) }) or any grid in grids {
@@ -52,7 +53,7 @@ spec fn is_table_of(grid: Grid, event: Event) -> Bool {
   any pick in event.picks { pick.phase == grid.phase }
 }
 
-pub fn Start.hypocenter(self, event: Event) -> Hypocenter {
+pub fn Placement.hypocenter(self, event: Event) -> Hypocenter {
   // Only the depth may differ from the catalog's, and only for an event that starts at its top.
   claim identical(result.place, event.hypocenter.place) and result.origin == event.hypocenter.origin
   claim identical(result.depth, if self is :at_top(top) { top } else { event.hypocenter.depth })
