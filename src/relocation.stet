@@ -28,14 +28,19 @@ pub type Outcome {
   pub readonly start: Fit,
   pub readonly end: Fit,
   pub readonly verdict: Verdict,
-  pub readonly iterations: Int,
+  pub readonly iterations: Int = 0,
   pub readonly outside_queries: Int,
-  pub readonly ran_out_of_iterations: Bool,
-  pub readonly is_held_back: Bool,
-  pub readonly is_at_depth_limit: Bool,
+  pub readonly ran_out_of_iterations: Bool = false,
+  pub readonly is_held_back: Bool = false,
+  pub readonly is_at_depth_limit: Bool = false,
   pub readonly started_at_top: Bool,
 }
   claim if @verdict is :moved { fits_no_worse(@end, @start) }
+
+// Its depth is within the tables, and it has enough picks at its start.
+spec fn can_move(placement: Placement, start: Fit, picks: [Pick], stations: Stations) -> Bool {
+  placement is not :outside_tables and has_enough_picks(start, picks, stations)
+}
 
 // The outcome is that of these picks, and its verdict gives the true reason.
 pub spec fn Outcome.is_true_to(
@@ -45,16 +50,16 @@ pub spec fn Outcome.is_true_to(
   stations: Stations,
   times: TravelTimes,
 ) -> Bool {
-  can_move = has_enough_picks(@start, picks, stations)
+  has_enough = has_enough_picks(@start, picks, stations)
   @started_at_top == (placement is :at_top(_))
     and (@verdict is :kept(:outside_tables)) == (placement is :outside_tables)
     and @start.is_true_to(picks, stations, times)
     and @end.is_true_to(picks, stations, times)
     and match @verdict {
       :kept(:outside_tables) => @iterations == 0
-      :kept(:too_few_picks) => not can_move and @iterations == 0
-      :kept(:no_better_move) => can_move and @iterations == 0 and not @ran_out_of_iterations
-      else => can_move
+      :kept(:too_few_picks) => not has_enough and @iterations == 0
+      :kept(:no_better_move) => has_enough and @iterations == 0 and not @ran_out_of_iterations
+      else => has_enough
         and (@iterations > 0 or @end.hypocenter.depth != @start.hypocenter.depth)
         and is_fair(@verdict, @start, @end, picks, stations)
     }
@@ -131,8 +136,8 @@ pub fn relocate(
 
   // The searches only differ in where they begin. The first begins at the start.
   claim search_once.calls.size <= 2
-  claim before search_once(kind, listed, trial_fit, given, _, _, limit) {
-    identical(kind, placement)
+  claim before search_once(placed, listed, trial_fit, given, _, _, limit) {
+    identical(placed, placement)
       and identical(listed, old start)
       and identical(given, picks)
       and limit == plan.max_iterations
@@ -144,20 +149,31 @@ pub fn relocate(
       }
   }
 
+  // An event that can't move isn't searched for, whatever the plan is.
+  spec is_movable = can_move(placement, old start, picks, stations)
+  claim if not is_movable {
+    search_once.calls.size == 0
+      and fit_at_trial_depth.calls.size == 0
+      and identical(times, old times)
+  }
+
+  claim if succeeds and not is_movable {
+    identical(result.end, old start)
+      and result.verdict is :kept(:outside_tables | :too_few_picks)
+      and result.outside_queries == result.start.count_outside()
+  }
+
   // No relocation fits worse with a trial depth than without one.
-  claim if succeeds {
+  claim if succeeds and is_movable {
     any search_once(_, _, trial_fit, _, _, _, _) returned plain {
       trial_fit is none
         and (result.is_same_as(plain) or fits_better(result.revised(), plain.revised()))
     }
   }
 
-  // If the event can't move, or has no other depth to go to, the first search is all that's done.
-  spec stays = placement is :outside_tables
-    or not has_enough_picks(old start, picks, stations)
-    or plan.trial_depth is none
-    or plan.trial_depth == (old start).hypocenter.depth
-  claim if succeeds and stays {
+  // If it has no other depth to go to, the first search is all that's done.
+  spec has_other_depth = plan.trial_depth is some(other) and other != (old start).hypocenter.depth
+  claim if succeeds and is_movable and not has_other_depth {
     search_once.calls.size == 1
       and fit_at_trial_depth.calls.size == 0
       and any search_once(_, _, _, _, _, _, _) returned plain { identical(result, plain) }
@@ -165,7 +181,7 @@ pub fn relocate(
 
   // Otherwise the trial depth is tried and counted, and only a lost pick turns it down. Its search
   // gives the outcome exactly if it beats the first.
-  claim if succeeds and not stays {
+  claim if succeeds and is_movable and has_other_depth {
     any search_once(_, _, nowhere, _, _, _, _) returned plain {
       nowhere is none and any fit_at_trial_depth(_, _, _, _, _) returned trial_fit {
         is_at_trial_depth(trial_fit.hypocenter, plain.start.hypocenter, plan.trial_depth)
@@ -189,10 +205,19 @@ pub fn relocate(
     is_at_trial_depth(result.end.hypocenter, result.start.hypocenter, plan.trial_depth)
   }
 
+  if reason_not_to_search(placement, start, picks, stations) is some(reason) {
+    return Outcome {
+      verdict: :kept(reason),
+      outside_queries: start.count_outside(),
+      started_at_top: placement is :at_top(_),
+      end: start,
+      start,
+    }
+  }
+
   plain = search_once(placement, start, none, picks, stations, edit times, plan.max_iterations)
   depth = plan.trial_depth else return plain
-  can_move = plain.verdict is not :kept(:outside_tables | :too_few_picks)
-  if not can_move or depth == plain.start.hypocenter.depth { return plain }
+  if depth == plain.start.hypocenter.depth { return plain }
 
   spec earlier = times
   trial_fit = fit_at_trial_depth(plain.start.hypocenter, depth, picks, stations, edit times)
@@ -206,6 +231,19 @@ pub fn relocate(
   outside_queries = plain.outside_queries + second.outside_queries
   best = if second.beats(plain) { second } else { plain }
   Outcome { ..best, outside_queries }
+}
+
+// Returns none if the event can move.
+fn reason_not_to_search(
+  placement: Placement,
+  start: Fit,
+  picks: [Pick],
+  stations: Stations,
+) -> Reason? {
+  proved require start.readings.size == picks.size
+
+  if placement is :outside_tables { return :outside_tables }
+  if can_locate(start, picks, stations) { none } else { :too_few_picks }
 }
 
 // The searches call `Fit.at` too. This call has its own name so that `relocate`'s claims can tell
@@ -241,7 +279,8 @@ fn search_once(
   edit times: TravelTimes,
   max_iterations: IterationLimit,
 ) -> Outcome {
-  proved require start.is_true_to(picks, stations, times)
+  proved require start.is_true_to(picks, stations, times),
+    can_move(placement, start, picks, stations)
   proved require if trial_fit is some(first) {
     first.is_true_to(picks, stations, times) and first.hypocenter.depth != start.hypocenter.depth
   }
@@ -251,9 +290,9 @@ fn search_once(
     identical(result.start, old start) and result.is_true_to(placement, picks, stations, times)
   }
 
-  // An event with enough picks is searched for once, and the outcome has that search's results.
+  // The event is searched for once, and the outcome has that search's results.
   claim Search.run.calls.size <= 1
-  claim if succeeds and result.verdict is not :kept(:outside_tables | :too_few_picks) {
+  claim if succeeds {
     any Search.run(first, _, _, _, limit) returned search {
       identical(first, trial_fit else result.start)
         and limit == max_iterations
@@ -268,27 +307,12 @@ fn search_once(
     }
   }
 
-  // Any other event isn't searched for.
-  claim if succeeds and result.verdict is :kept(:outside_tables | :too_few_picks) {
-    identical(times, old times) and result.outside_queries == result.start.count_outside()
-  }
-
   claim if succeeds and result.iterations == 0 and result.verdict is :moved {
     identical(trial_fit, some(result.end))
   }
 
-  can_move = placement is not :outside_tables and can_locate(start, picks, stations)
-  search = if can_move {
-    Search.run(trial_fit else start, picks, stations, edit times, max_iterations)
-  } else {
-    Search.from(start)
-  }
-
-  verdict: Verdict = if placement is :outside_tables {
-    :kept(:outside_tables)
-  } else if not can_move {
-    :kept(:too_few_picks)
-  } else if search.iterations == 0 and trial_fit is none {
+  search = Search.run(trial_fit else start, picks, stations, edit times, max_iterations)
+  verdict: Verdict = if search.iterations == 0 and trial_fit is none {
     :kept(:no_better_move)
   } else {
     judge(start, search.fit, picks, stations)
@@ -305,7 +329,7 @@ fn search_once(
     verdict,
     iterations: search.iterations,
     outside_queries: search.outside_queries,
-    ran_out_of_iterations: can_move and not search.is_settled,
+    ran_out_of_iterations: not search.is_settled,
   }
 }
 

@@ -128,6 +128,13 @@ test "going to the trial depth isn't an iteration" {
 test "a search that beats its trial depth still has to beat the start" {
   picks = picks_from(hypocenter(0.0, 0.0, 12.0))
   best = outcome_of(hypocenter(6.0, -5.0, 3.0, 1s), picks).revised().hypocenter
+  (start, trial_fit) = (fit_at(best, picks), fit_at(Hypocenter { ..best, depth: 40.0 }, picks))
+  var times = half_space()
+  second = search_once(:as_listed, start, trial_fit, picks, network(), edit times, 1)
+  expect second.iterations == 1 and second.end.misfit() < trial_fit.misfit()
+  expect second.verdict == :kept(:would_fit_worse)
+
+  // So the relocation has the verdict of the search from the start.
   outcome = outcome_of(best, picks, max_iterations: 1, trial_depth: 40.0)
   expect outcome.iterations == 0 and outcome.verdict == :kept(:no_better_move)
 }

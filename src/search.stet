@@ -33,7 +33,7 @@ pub type Search {
 
 pub type IterationLimit = Int where it >= 1
 
-pub fn Search.from(start: Fit) -> Search {
+fn Search.from(start: Fit) -> Search {
   Search { fit: start, outside_queries: start.count_outside() }
 }
 
