@@ -2,7 +2,7 @@
 import ./catalog { Pick }
 import ./earth { Hypocenter, Place, Route }
 import ./grid { DepthRange, Grid }
-import ./least_squares { Equation, Vector }
+import ./least_squares { Equation, Vector, mean }
 import ./stations { Stations }
 import ./tables { Query, TravelTime }
 import ./travel_times { Lookup, TravelTimes }
@@ -219,6 +219,23 @@ pub fn Fit.residual(self, at: Size) -> F64? {
   reading = @readings[at]
   :ray(ray) = reading.prediction else return none
   (reading.arrival - @hypocenter.origin).float_seconds() - ray.seconds
+}
+
+// The residuals of the picks that have a travel time, in order.
+pub fn Fit.residuals(self) -> List<F64> {
+  var residuals = List<F64>()
+  for at in 0..@readings.size {
+    if @residual(at) is some(residual) { residuals.push(residual) }
+  }
+
+  residuals
+}
+
+// The squares are added in order of size. Otherwise rounding would break the tie between rejecting
+// one copy of a pick and rejecting the other.
+pub fn Fit.rms_residual(self) -> F64 {
+  squares = @residuals().map(residual => residual * residual)
+  mean(squares.sorted_by(square => square)).sqrt()
 }
 
 pub fn Fit.equations(self) -> List<Equation> {

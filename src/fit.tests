@@ -4,7 +4,8 @@ test "an origin that's two seconds late makes every pick two seconds early" {
   fit = fit_at(hypocenter(0.0, 0.0, 10.0, 2s), picks_from(hypocenter(0.0, 0.0, 10.0)))
   expect fit.equations().size == 10
   expect fit.equations().all(equation => (equation.residual + 2.0).abs() < 0.1)
-  expect 40.0 < fit.misfit() < 41.5
+  expect fit.residuals() == fit.equations().map(equation => equation.residual)
+  expect 40.0 < fit.misfit() < 41.5 and 2.0 < fit.rms_residual() < 2.04
 }
 
 test "the gradients say how the residuals change with a small move" {

@@ -2,7 +2,6 @@
 import ./catalog { Event, Pick }
 import ./enough_picks { has_enough_without, leaves_enough }
 import ./fit { Fit, fit_stays_true }
-import ./least_squares { mean }
 import ./placement { Placement }
 import ./relocation { Outcome, Plan, outcome_stays_true, relocate }
 import ./stations { Stations }
@@ -190,7 +189,7 @@ proof fn attempt_stays_true(
   )
 }
 
-// A pick's position, and the size of its residual.
+// A pick that may be wrong: its position among the event's picks, and the size of its residual.
 data Suspect { at: Size, seconds: F64 }
 
 spec fn was_relocated_on(picks: [Pick], outcome: Outcome, plan: Plan) -> Bool {
@@ -236,13 +235,13 @@ fn solve(
   start = Fit.at(placement.hypocenter(event), picks, stations, edit times)
   var best = relocate_without([], placement, start, picks, stations, edit times, plan)
   var outside_queries = best.outcome.outside_queries
-  while best.exceeds(best.outcome.evidence(), max_residual) {
+  while has_residual_over(best.outcome.evidence(), max_residual) {
     invariant times.follows(old times) and start.is_true_to(picks, stations, times)
     invariant best.is_true_to(placement, start, picks, stations, times)
     invariant may_reject(best.rejected, start, picks, stations) and best.was_made(picks, plan)
 
     suspects = best.worst_that_can_go(start, picks, stations)
-    if not suspects.any(suspect => suspect.exceeds(max_residual)) { break }
+    if not suspects.any(suspect => is_over(suspect.seconds, max_residual)) { break }
 
     // They're tried in the catalog's order, since `min_by` gives a tie to the first.
     var attempts = List<Attempt>()
@@ -272,7 +271,8 @@ fn solve(
       attempts.push(attempt)
     }
 
-    best = attempts.min_by(attempt => attempt.rms()) else panic("there was a suspect")
+    best = attempts.min_by(attempt => attempt.outcome.revised().rms_residual())
+      else panic("there was a suspect")
   }
 
   revised = best.fit_of_every_pick(start, picks, stations, edit times)
@@ -281,7 +281,7 @@ fn solve(
   }
 
   Solution {
-    has_residuals_over_limit: best.exceeds(best.outcome.revised(), max_residual),
+    has_residuals_over_limit: has_residual_over(best.outcome.revised(), max_residual),
     outcome: take best.outcome,
     start,
     revised,
@@ -290,12 +290,12 @@ fn solve(
   }
 }
 
-fn Suspect.exceeds(self, max_residual: ResidualLimit?) -> Bool {
-  max_residual is some(limit) and @seconds > limit
+fn is_over(residual: F64, max_residual: ResidualLimit?) -> Bool {
+  max_residual is some(limit) and residual.abs() > limit
 }
 
-fn Attempt.exceeds(self, fit: Fit, max_residual: ResidualLimit?) -> Bool {
-  @suspects(fit).any(suspect => suspect.exceeds(max_residual))
+fn has_residual_over(fit: Fit, max_residual: ResidualLimit?) -> Bool {
+  fit.residuals().any(residual => is_over(residual, max_residual))
 }
 
 // The relocation isn't given the rejected picks at all, so they can have no say in it.
@@ -343,11 +343,13 @@ fn positions_except(rejected: [Size], count: Size) -> List<Size> {
   remaining
 }
 
-// The remaining picks that have a residual in one of the outcome's fits, in the catalog's order.
-fn Attempt.suspects(self, fit: Fit) -> List<Suspect> {
+// Any remaining pick may be wrong if it has a residual in the outcome's evidence. They're in the
+// catalog's order.
+fn Attempt.suspects(self) -> List<Suspect> {
+  evidence = @outcome.evidence()
   var found = List<Suspect>()
   for number, at in @remaining {
-    residual = fit.residual(number) else continue
+    residual = evidence.residual(number) else continue
     found.push(Suspect { at, seconds: residual.abs() })
   }
 
@@ -361,7 +363,7 @@ fn Attempt.worst_that_can_go(self, start: Fit, picks: [Pick], stations: Stations
   claim every suspect in result { may_reject(@rejected + [suspect.at], start, picks, stations) }
 
   var worst = List<Suspect>()
-  for suspect in @suspects(@outcome.evidence()).sorted_by(suspect => -suspect.seconds) {
+  for suspect in @suspects().sorted_by(suspect => -suspect.seconds) {
     if picks[suspect.at].is_vouched_for { continue }
     if leaves_enough((copy @rejected) + [suspect.at], start, picks, stations) {
       worst.push(suspect)
@@ -371,13 +373,6 @@ fn Attempt.worst_that_can_go(self, start: Fit, picks: [Pick], stations: Stations
   }
 
   worst
-}
-
-// The squares are added in order of size. Otherwise rounding would break the tie between two copies
-// of one pick.
-fn Attempt.rms(self) -> F64 {
-  squares = @suspects(@outcome.revised()).map(suspect => suspect.seconds * suspect.seconds)
-  mean(squares.sorted_by(square => square)).sqrt()
 }
 
 // The fit at the result, with the rejected picks put back for the reports.
