@@ -25,7 +25,7 @@ data Options {
   out: cli.File,                         // a new or empty folder for the results
   max_iterations: IterationLimit = 100,  // stop moving an event after N iterations
   max_residual: ResidualLimit?,          // reject wrong picks while a residual is over this limit
-  trial_depth: F64?,                     // begin each search at this depth
+  trial_depth: F64?,                     // search from this depth as well as from the start
 }
 
 Options is cli.Cli {

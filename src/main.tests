@@ -863,6 +863,13 @@ test "a trial depth has to be a number that some table covers" with scenarios {
   })
 }
 
+test "the help says that the trial depth adds a search" with scenarios {
+  with_example(() => {
+    expect run_command("--help").stdout
+      .contains("--trial-depth KM        search from this depth as well as from the start\n")
+  })
+}
+
 test "any one table will do for the trial depth, even if no pick uses it" with scenarios {
   with_catalog("", () => {
     command = "catalog stations testdata/staggered --out new --trial-depth"
