@@ -5,7 +5,8 @@ import itertools
 import math
 import os
 import random
-from survey import EPOCH, Survey, distance_between, read_catalog, read_csv, start, timestamp, write
+from runs import run
+from survey import EPOCH, Survey, distance_between, read_catalog, read_csv, timestamp, write
 
 EVENTS = 100
 rng = random.Random(3)
@@ -30,9 +31,7 @@ def check(depths, decimals):
     write("catalog.txt", lines)
 
     for out, options in ("plain", []), ("screened", ["--max-residual", "0.2"]):
-        run = start(out, *options)
-        run.communicate()
-        assert run.returncode == 0, run.returncode
+        run(out, *options)
         ends = read_catalog(f"{out}/catalog.txt").values()
         for row, (end, _), depth in zip(read_csv(f"{out}/events.csv"), ends, true_depths, strict=True):
             assert abs(end[2] - depth) < 0.2, f"{row['event']} is at {end[2]} km, and belongs at {depth:.3f}"

@@ -5,25 +5,26 @@ import os
 import signal
 import time
 from library import find_library, skip_without_proc
-from survey import Survey, start
+from runs import finish, run, start
+from survey import Survey
 
 skip_without_proc()
 
 Survey(20, malformed_rows={})
-summary = start("undisturbed").communicate()[0]
+summary = run("undisturbed")
 
 for microseconds in range(0, 3000, 10):
     out = f"after_{microseconds}"
-    run = start(out)
-    library = find_library(run, lambda _: True)
-    while run.poll() is None and not os.path.exists(out):
+    process = start(out)
+    library = find_library(process, lambda _: True)
+    while process.poll() is None and not os.path.exists(out):
         pass
 
     # Sleeping would be too coarse.
     instant = time.perf_counter() + microseconds / 1e6
     while time.perf_counter() < instant:
         pass
-    if library and run.poll() is None:
+    if library and process.poll() is None:
         with contextlib.suppress(ProcessLookupError):
             os.kill(library, signal.SIGKILL)
-    assert (run.communicate()[0], run.returncode) == (summary, 0), (out, run.returncode)
+    assert finish(process) == summary, out

@@ -2,8 +2,9 @@
 """Kills the library's process in the middle of a run, with and without changing its tables."""
 import os
 import signal
-from library import expect_same_files, find_library, skip_without_proc
-from survey import Survey, start
+from library import find_library, skip_without_proc
+from runs import expect_refusal, expect_same_files, finish, run, start
+from survey import Survey
 
 skip_without_proc()
 
@@ -15,35 +16,30 @@ def is_busy(pid):
     return ticks >= 0.05 * os.sysconf("SC_CLK_TCK")
 
 
-def busy_library(run, killed=()):
-    library = find_library(run, is_busy, killed)
+def busy_library(process, killed=()):
+    library = find_library(process, is_busy, killed)
     assert library, "the run ended before its library could be killed"
     return library
 
 
 Survey(10_000, malformed_rows={})
-undisturbed = start("undisturbed")
-summary = undisturbed.communicate()[0]
-assert undisturbed.returncode == 0
+summary = run("undisturbed")
 
 # The results, which include each event's number of iterations, are the same to the byte.
-run, killed = start("disturbed"), []
+process, killed = start("disturbed"), []
 for _ in range(3):
-    killed.append(busy_library(run, killed))
+    killed.append(busy_library(process, killed))
     os.kill(killed[-1], signal.SIGKILL)
-assert run.communicate()[0] == summary and run.returncode == 0
+assert finish(process) == summary
 expect_same_files("undisturbed", "disturbed")
 
 
 def expect_stop(out, change_tables, message):
-    run = start(out)
-    library = busy_library(run)
+    process = start(out)
+    library = busy_library(process)
     change_tables()
     os.kill(library, signal.SIGKILL)
-    assert run.communicate()[0] == "" and run.returncode == 2, run.returncode
-    with open(f"{out}.log") as log:
-        assert log.read().endswith(f"relocate: tables: {message}\n")
-    assert not os.path.exists(out)
+    expect_refusal(process, out, message)
 
 
 def change_one_time():

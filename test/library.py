@@ -1,5 +1,4 @@
 """Finds the library's process, for the scripts that kill it."""
-import filecmp
 import os
 import sys
 import time
@@ -20,19 +19,14 @@ def descendants(pid):
                 yield from descendants(child)
 
 
-def find_library(run, is_ready, killed=()):
+def find_library(process, is_ready, killed=()):
     """Waits until the library's process is ready to be killed. Returns None if the run ends first."""
-    while run.poll() is None:
+    while process.poll() is None:
         try:
-            for pid in descendants(run.pid):
+            for pid in descendants(process.pid):
                 if pid not in killed and ".foreign/" in os.readlink(f"/proc/{pid}/exe") and is_ready(pid):
                     return pid
         except OSError:
             pass  # A process ended while it was being looked at.
         time.sleep(0.001)
     return None
-
-
-def expect_same_files(out, other):
-    for name in ["catalog.txt", "events.csv", "stations.csv", "picks.csv", "skipped_picks.csv"]:
-        assert filecmp.cmp(f"{out}/{name}", f"{other}/{name}", shallow=False), name

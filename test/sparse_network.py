@@ -2,13 +2,12 @@
 """Relocates events that have few picks, by tables with gaps. Some of them can't reach their true
 locations, and events.csv has to warn of every one."""
 import math
-from survey import NOISE, Survey, read_catalog, read_csv, start
+from runs import DAMAGED, run
+from survey import NOISE, Survey, read_catalog, read_csv
 
 gaps = {(phase, distance): "nan" for phase in "PS" for distance in range(10, 200, 30)}
 survey = Survey(5_000, malformed_rows=gaps, stations_per_event=5)
-run = start("out")
-run.communicate()
-assert run.returncode == 1, run.returncode
+run("out", exits=DAMAGED)
 
 # A location that has really settled fits about as well as the picks' noise allows.
 revised = read_catalog("out/catalog.txt")

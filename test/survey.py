@@ -5,7 +5,6 @@ import csv
 import math
 import os
 import random
-import subprocess
 from datetime import datetime, timedelta, timezone
 
 DISTANCES = list(range(0, 201, 2))
@@ -115,10 +114,3 @@ class Survey:
             return "the library gives an impossible time for this part of the table"
         travel = (1 - u) * ((1 - v) * near[j] + v * near[j + 1]) + u * ((1 - v) * far[j] + v * far[j + 1])
         return (arrival - hypocenter[3]).total_seconds() - travel
-
-
-def start(out, *options):
-    """Starts the program on the survey. Its standard error goes to OUT.log."""
-    command = [os.environ["PROGRAM"], "catalog.txt", "stations.txt", "tables", "--out", out, *options]
-    with open(f"{out}.log", "w") as log:
-        return subprocess.Popen(command, stdout=subprocess.PIPE, stderr=log, text=True)

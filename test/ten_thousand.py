@@ -3,7 +3,8 @@
 written against the plain model."""
 import math
 import statistics
-from survey import Survey, distance_between, read_catalog, read_csv, start
+from runs import DAMAGED, log_of, run
+from survey import Survey, distance_between, read_catalog, read_csv
 
 survey = Survey(10_000, malformed_rows={
     ("P", 30): "5.7 5.8",
@@ -11,9 +12,7 @@ survey = Survey(10_000, malformed_rows={
     ("S", 64): "21.0 " * 20 + "*****",
     ("S", 200): "nan " * 21,
 }, negative_times=[("S", 90, 10)])
-run = start("out")
-printed = run.communicate()[0].splitlines()
-assert run.returncode == 1, run.returncode
+printed = run("out", exits=DAMAGED).splitlines()
 crashes = [
     f"the library crashes on {phase} from {near} to {near + 2} km"
     for phase, near in [("P", 28), ("P", 30), ("P", 118), ("P", 120), ("S", 62), ("S", 64), ("S", 198)]
@@ -25,8 +24,7 @@ impossible = [
 assert printed[:-1] == crashes[:-1] + impossible + crashes[-1:], printed
 
 # Every crash loads all of the tables again. The batch crashes, and then one query twice by itself.
-with open("out.log") as log:
-    crash_count = log.read().count("The process for src/tables was killed")
+crash_count = log_of("out").count("The process for src/tables was killed")
 assert crash_count == 3, crash_count
 
 old, new = read_catalog("catalog.txt"), read_catalog("out/catalog.txt")

@@ -4,7 +4,8 @@ plain model of the rules. For each search, the model runs the program without th
 catalog that lists the event where that search should begin."""
 import math
 from operator import le, lt
-from survey import Survey, distance_between, read_catalog, read_csv, start, write
+from runs import DAMAGED, run
+from survey import Survey, distance_between, read_catalog, read_csv, write
 
 TRIAL = 10
 LAYER = 5  # km of slow rock
@@ -38,9 +39,7 @@ with open("catalog.txt") as file:
 def relocate(depths, out, *options):
     """Lists each event at its depth, and maps its ID to its hypocenter and its row in events.csv."""
     write("catalog.txt", (" ".join(words[:5] + [str(depths[words[1]])] if words[0] == "event" else words) for words in lines))
-    run = start(out, *options)
-    run.communicate()
-    assert run.returncode == 1, run.returncode
+    run(out, *options, exits=DAMAGED)
     ends = read_catalog(f"{out}/catalog.txt")
     return {row["event"]: (ends[row["event"]][0], row) for row in read_csv(f"{out}/events.csv")}
 

@@ -7,7 +7,8 @@ import random
 import statistics
 from collections import Counter
 from datetime import timedelta
-from survey import Survey, distance_between, read_catalog, read_csv, start, write
+from runs import CLEAN, DAMAGED, run
+from survey import Survey, distance_between, read_catalog, read_csv, write
 
 LIMIT = 0.3
 OUTSIDE = "it's outside the table's grid"
@@ -68,9 +69,7 @@ def run_jobs(jobs, out, late=timedelta()):
         lines.append(" ".join(["event", f"job{n}", origin, *event_lines[event].split()[3:]]))
         lines += [line for at, line in enumerate(pick_lines[event]) if at not in rejected]
     write("catalog.txt", lines)
-    run = start(out)
-    run.communicate()
-    assert run.returncode in (0, 1), run.returncode
+    run(out, exits=CLEAN | DAMAGED)
     ends = read_catalog(f"{out}/catalog.txt").values()
     return [Relocation(*job, end[0], row) for job, end, row in zip(jobs, ends, read_csv(f"{out}/events.csv"))]
 
@@ -104,9 +103,7 @@ while jobs := [(result.event, result.rejected + [at]) for result in latest for a
 
 lines = [line for event in picks for line in [event_lines[event]] + pick_lines[event]]
 write("catalog.txt", lines)
-run = start("out", "--max-residual", str(LIMIT))
-summary = run.communicate()[0].splitlines()[-1]
-assert run.returncode == 1, run.returncode
+summary = run("out", "--max-residual", str(LIMIT), exits=DAMAGED).splitlines()[-1]
 with open("out/catalog.txt") as file:
     assert [line.strip() for line in file if line.startswith("pick")] == [line for line in lines if line.startswith("pick")]
 
