@@ -3,7 +3,7 @@
 locations, and events.csv has to warn of every one."""
 import math
 from runs import DAMAGED, run
-from survey import NOISE, Survey, read_catalog, read_csv
+from survey import NOISE, Survey, read_catalog, read_csv, sum_of_squares, timed
 
 gaps = {(phase, distance): "nan" for phase in "PS" for distance in range(10, 200, 30)}
 survey = Survey(5_000, malformed_rows=gaps, stations_per_event=5)
@@ -14,10 +14,8 @@ revised = read_catalog("out/catalog.txt")
 settled = [row["event"] for row in read_csv("out/events.csv") if not row["reason"]]
 stopped_short = []
 for event in settled:
-    hypocenter, picks = revised[event]
-    residuals = [survey.residual(hypocenter, pick) for pick in picks]
-    squares = [residual**2 for residual in residuals if isinstance(residual, float)]
-    if math.sqrt(sum(squares) / len(squares)) > 3 * NOISE:
+    residuals = survey.residuals(*revised[event])
+    if math.sqrt(sum_of_squares(residuals) / len(timed(residuals))) > 3 * NOISE:
         stopped_short.append(event)
 assert not stopped_short, f"{len(stopped_short)} events fit badly with no warning, such as {stopped_short[0]}"
 

@@ -12,6 +12,11 @@ DEPTHS = list(range(0, 41, 2))
 EPOCH = datetime(2026, 1, 1, tzinfo=timezone.utc)
 NOISE = 0.05  # seconds, in each pick
 
+# The reasons that a pick has no residual.
+OUTSIDE = "it's outside the table's grid"
+CRASH = "the library crashes on this part of the table"
+IMPOSSIBLE = "the library gives an impossible time for this part of the table"
+
 
 def ray_time(phase, distance, depth):
     """The first arrival through rock whose speed grows steadily with depth."""
@@ -24,6 +29,16 @@ def distance_between(a, b):
     north, east = math.radians(b[0] - a[0]), math.radians(b[1] - a[1])
     widths = math.cos(math.radians(a[0])) * math.cos(math.radians(b[0]))
     return 2 * 6371 * math.asin(math.sqrt(math.sin(north / 2) ** 2 + widths * math.sin(east / 2) ** 2))
+
+
+def timed(residuals):
+    """The positions of those that are numbers, and not reasons."""
+    return {at for at, residual in enumerate(residuals) if isinstance(residual, float)}
+
+
+def sum_of_squares(residuals, positions=None):
+    """Sums over these positions, or else over every residual that's a number."""
+    return sum(residuals[at] ** 2 for at in (timed(residuals) if positions is None else positions))
 
 
 def timestamp(seconds):
@@ -102,15 +117,18 @@ class Survey:
         station, phase, arrival = pick
         x, z = distance_between(hypocenter, self.stations[station]), hypocenter[2]
         if not (DISTANCES[0] <= x <= DISTANCES[-1] and self.depths[0] <= z <= self.depths[-1]):
-            return "it's outside the table's grid"
+            return OUTSIDE
         i = min(bisect.bisect_right(DISTANCES, x), len(DISTANCES) - 1) - 1
         j = min(bisect.bisect_right(self.depths, z), len(self.depths) - 1) - 1
         if any((phase, node) in self.malformed_rows for node in DISTANCES[i:i + 2]):
-            return "the library crashes on this part of the table"
+            return CRASH
         u = (x - DISTANCES[i]) / (DISTANCES[i + 1] - DISTANCES[i])
         v = (z - self.depths[j]) / (self.depths[j + 1] - self.depths[j])
         near, far = self.rows[phase][i], self.rows[phase][i + 1]
         if min(near[j:j + 2] + far[j:j + 2]) < 0:
-            return "the library gives an impossible time for this part of the table"
+            return IMPOSSIBLE
         travel = (1 - u) * ((1 - v) * near[j] + v * near[j + 1]) + u * ((1 - v) * far[j] + v * far[j + 1])
         return (arrival - hypocenter[3]).total_seconds() - travel
+
+    def residuals(self, hypocenter, picks):
+        return [self.residual(hypocenter, pick) for pick in picks]

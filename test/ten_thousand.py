@@ -3,8 +3,9 @@
 written against the plain model."""
 import math
 import statistics
+from reports import check_skipped_picks, check_stations, gaps_of
 from runs import DAMAGED, log_of, run
-from survey import Survey, distance_between, read_catalog, read_csv
+from survey import OUTSIDE, Survey, distance_between, read_catalog, read_csv, sum_of_squares
 
 survey = Survey(10_000, malformed_rows={
     ("P", 30): "5.7 5.8",
@@ -32,10 +33,6 @@ rows = read_csv("out/events.csv")
 assert list(old) == list(new) == [row["event"] for row in rows]
 
 
-def sum_of_squares(residuals):
-    return sum(residual**2 for residual in residuals if isinstance(residual, float))
-
-
 def expect_number(cell, value, places):
     if isinstance(value, str):
         assert cell == "", cell
@@ -43,16 +40,13 @@ def expect_number(cell, value, places):
         assert abs(float(cell) - value) < 0.51 * 10**-places and len(cell.partition(".")[2]) == places, (cell, value)
 
 
-skipped, errors, line = [], [], 0
+judged_picks, gaps, errors, line = [], [], [], 0
 pick_rows = iter(read_csv("out/picks.csv"))
-by_station = {code: [] for code in survey.stations}
-skipped_by_station = {code: 0 for code in survey.stations}
 for row in rows:
     event = row["event"]
     (was, picks), (now, new_picks) = old[event], new[event]
     assert picks == new_picks, event
-    before = [survey.residual(was, pick) for pick in picks]
-    after = [survey.residual(now, pick) for pick in picks]
+    before, after = survey.residuals(was, picks), survey.residuals(now, picks)
     assert sum_of_squares(after) <= sum_of_squares(before), event
 
     shared = []
@@ -66,11 +60,9 @@ for row in rows:
         expect_number(listed["distance_km"], distance_between(now, survey.stations[pick[0]]), 3)
         expect_number(listed["residual_before"], pair[0], 4)
         expect_number(listed["residual_after"], pair[1], 4)
+        judged_picks.append((pick[0], status, pair))
         if status == "used":
             shared.append(pair)
-            by_station[pick[0]].append(pair)
-        else:
-            skipped_by_station[pick[0]] += 1
     shared_before, shared_after = map(sum_of_squares, zip(*shared))
     assert shared_after <= shared_before, event
     assert int(row["picks"]) == len(shared), event
@@ -87,29 +79,18 @@ for row in rows:
         locations["revised"] = after
 
     # The locations that were tried on the way count too.
-    outside = sum(residuals.count("it's outside the table's grid") for residuals in locations.values())
+    outside = sum(residuals.count(OUTSIDE) for residuals in locations.values())
     assert int(row["outside_queries"]) >= outside, event
-    for location, residuals in locations.items():
-        skipped += [(event, *pick[:2], location, why) for pick, why in zip(picks, residuals) if isinstance(why, str)]
+    gaps += gaps_of(event, picks, locations)
     errors.append(distance_between(now, survey.truth[event]))
 
 assert next(pick_rows, None) is None
-columns = ("event", "station", "phase", "location", "reason")
-assert skipped == [tuple(row[name] for name in columns) for row in read_csv("out/skipped_picks.csv")]
+check_skipped_picks("out", gaps)
+check_stations(survey, "out", judged_picks)
 
 kept = sum(row["status"] == "kept" for row in rows)
-lost = sum(skipped_by_station.values())
+lost = sum(status == "skipped" for _, status, _ in judged_picks)
 assert printed[-1] == f"10,000 events: {10_000 - kept:,} relocated, {kept:,} kept, {lost:,} picks skipped", printed[-1]
-
-summaries = read_csv("out/stations.csv")
-assert [row["station"] for row in summaries] == list(survey.stations)
-for row in summaries:
-    pairs = by_station[row["station"]]
-    assert int(row["picks"]) == len(pairs), row
-    assert int(row["skipped"]) == skipped_by_station[row["station"]], row
-    for when, residuals in zip(("before", "after"), zip(*pairs)):
-        assert abs(float(row[f"mean_{when}"]) - statistics.fmean(residuals)) < 1e-4, row
-        assert abs(float(row[f"rms_{when}"]) - math.sqrt(sum_of_squares(residuals) / len(pairs))) < 1e-4, row
 
 # The events start about 5 km from where they were, and the picks have 0.05 s of noise.
 assert statistics.median(errors) < 0.15 and max(errors) < 2, (statistics.median(errors), max(errors))

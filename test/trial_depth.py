@@ -5,11 +5,10 @@ catalog that lists the event where that search should begin."""
 import math
 from operator import le, lt
 from runs import DAMAGED, run
-from survey import Survey, distance_between, read_catalog, read_csv, write
+from survey import OUTSIDE, Survey, distance_between, read_catalog, read_csv, sum_of_squares, timed, write
 
 TRIAL = 10
 LAYER = 5  # km of slow rock
-OUTSIDE = "it's outside the table's grid"
 
 
 def layered_time(phase, distance, depth):
@@ -44,23 +43,11 @@ def relocate(depths, out, *options):
     return {row["event"]: (ends[row["event"]][0], row) for row in read_csv(f"{out}/events.csv")}
 
 
-def residuals_at(hypocenter, picks):
-    return [survey.residual(hypocenter, pick) for pick in picks]
-
-
-def timed(residuals):
-    return {at for at, residual in enumerate(residuals) if isinstance(residual, float)}
-
-
-def sum_of_squares(residuals, positions):
-    return sum(residuals[at] ** 2 for at in positions)
-
-
 def sums_are(order, after, before):
     """Compares the sums of squares over the picks that both have, and over all that each has."""
     shared = timed(before) & timed(after)
     return (order(sum_of_squares(after, shared), sum_of_squares(before, shared))
-            and order(sum_of_squares(after, timed(after)), sum_of_squares(before, timed(before))))
+            and order(sum_of_squares(after), sum_of_squares(before)))
 
 
 # One event in ten already has a depth, which may be the trial depth.
@@ -72,11 +59,11 @@ twins = relocate(dict.fromkeys(depths, TRIAL), "twin")
 
 already_there, held_at_start, from_trial, improved = [], [], [], []
 for event, (hypocenter, picks) in listed.items():
-    before, at_trial = (residuals_at(at, picks) for at in (hypocenter, (*hypocenter[:2], TRIAL, hypocenter[3])))
+    before, at_trial = (survey.residuals(at, picks) for at in (hypocenter, (*hypocenter[:2], TRIAL, hypocenter[3])))
     end, row = results[event]
-    after = residuals_at(end, picks)
+    after = survey.residuals(end, picks)
     plain_end, plain_row = plain[event]
-    without = residuals_at(plain_end, picks)
+    without = survey.residuals(plain_end, picks)
     assert sums_are(le, after, before) and sums_are(le, after, without), event
     assert abs(float(row["ssr_before"]) - sum_of_squares(before, timed(before) & timed(after))) < 1e-6, event
     assert abs(float(row["moved_km"]) - math.hypot(distance_between(hypocenter, end), end[2] - hypocenter[2])) < 1e-3, event
@@ -92,7 +79,7 @@ for event, (hypocenter, picks) in listed.items():
         from_trial.append(event)
         twin_end, twin_row = twins[event]
         assert twin_row["status"] == "relocated", event
-        at_twin = residuals_at(twin_end, picks)
+        at_twin = survey.residuals(twin_end, picks)
         stands = sums_are(le, at_twin, before) and sums_are(lt, at_twin, without)
         improved += [event] * stands
         expected_end, expected_row = (twins if stands else plain)[event]

@@ -7,11 +7,11 @@ import random
 import statistics
 from collections import Counter
 from datetime import timedelta
+from reports import check_skipped_picks, check_stations, gaps_of
 from runs import CLEAN, DAMAGED, run
-from survey import Survey, distance_between, read_catalog, read_csv, write
+from survey import OUTSIDE, Survey, distance_between, read_catalog, read_csv, write
 
 LIMIT = 0.3
-OUTSIDE = "it's outside the table's grid"
 WORSE = "the new location would have a larger sum of squared residuals"
 survey = Survey(10_000, malformed_rows={("P", 30): "5.7 5.8"}, negative_times=[("S", 90, 10)])
 with open("catalog.txt") as file:
@@ -36,7 +36,7 @@ pick_lines = {
 
 def residuals_at(hypocenter, event):
     """Maps the position of each pick that has a time to its residual."""
-    found = (survey.residual(hypocenter, pick) for pick in picks[event])
+    found = survey.residuals(hypocenter, picks[event])
     return {at: residual for at, residual in enumerate(found) if isinstance(residual, float)}
 
 
@@ -108,15 +108,14 @@ with open("out/catalog.txt") as file:
     assert [line.strip() for line in file if line.startswith("pick")] == [line for line in lines if line.startswith("pick")]
 
 revised, pick_rows = read_catalog("out/catalog.txt"), iter(read_csv("out/picks.csv"))
-counts, used, gaps, warned = Counter(), {code: [] for code in survey.stations}, [], 0
+judged_picks, gaps, warned = [], [], 0
 for row, (event, result) in zip(read_csv("out/events.csv"), results.items(), strict=True):
     assert revised[event][0] == result.hypocenter, event
-    places = {"start": listed[event]} | ({"revised": result.hypocenter} if row["status"] == "relocated" else {})
-    for name, place in places.items():
-        for at, pick in enumerate(picks[event]):
-            if at not in (before[event] if name == "start" else result.residuals):
-                gaps.append((event, *pick[:2], name, survey.residual(place, pick)))
-                outside[event] += name == "revised" and at in result.rejected and gaps[-1][-1] == OUTSIDE
+    locations = {"start": survey.residuals(listed[event], picks[event])}
+    if row["status"] == "relocated":
+        locations["revised"] = survey.residuals(result.hypocenter, picks[event])
+        outside[event] += sum(locations["revised"][at] == OUTSIDE for at in result.rejected)
+    gaps += gaps_of(event, picks[event], locations)
 
     is_over = any(size > LIMIT for size in result.sizes.values())
     warned += is_over
@@ -127,26 +126,17 @@ for row, (event, result) in zip(read_csv("out/events.csv"), results.items(), str
     for at, pick in enumerate(picks[event]):
         pair = (before[event].get(at), result.residuals.get(at))
         status = "rejected" if at in result.rejected else "skipped" if None in pair else "used"
-        counts.update([status, (pick[0], status)])
-        if status == "used":
-            used[pick[0]].append(pair)
+        judged_picks.append((pick[0], status, pair))
         pick_row = next(pick_rows)
         assert pick_row["status"] == status and lines[int(pick_row["line"]) - 1] == pick_lines[event][at], pick_row
         for cell, residual in zip((pick_row["residual_before"], pick_row["residual_after"]), pair):
             assert cell == "" if residual is None else abs(float(cell) - residual) < 1e-4, pick_row
 assert next(pick_rows, None) is None
 
-columns = ("event", "station", "phase", "location", "reason")
-assert gaps == [tuple(row[name] for name in columns) for row in read_csv("out/skipped_picks.csv")]
+check_skipped_picks("out", gaps)
+check_stations(survey, "out", judged_picks)
+counts = Counter(status for _, status, _ in judged_picks)
 assert summary.endswith(f" {counts['skipped']:,} picks skipped, {counts['rejected']:,} rejected"), summary
-for row in read_csv("out/stations.csv"):
-    code = row["station"]
-    assert [int(row[name]) for name in ("picks", "skipped", "rejected")] == [
-        counts[code, status] for status in ("used", "skipped", "rejected")
-    ], row
-    for when, residuals in zip(("before", "after"), zip(*used[code])):
-        assert abs(float(row[f"mean_{when}"]) - statistics.fmean(residuals)) < 1e-4, row
-        assert abs(float(row[f"rms_{when}"]) - math.sqrt(statistics.fmean(r**2 for r in residuals))) < 1e-4, row
 
 
 def worst_tenth(found):
