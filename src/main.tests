@@ -2,8 +2,8 @@
 // scenes/, which has a file for each topic.
 import file_details
 import server/scenarios { CommandResult, check_all_or_nothing, read_file, run_command, write_file }
-import ./scenes/inputs { example_catalog, example_stations, half_space_inputs }
-import ./scenes/outputs { lines_of, refused }
+import ./scenes/inputs { event_at, example_catalog, example_stations, half_space_inputs, ten_picks }
+import ./scenes/outputs { files_in, lines_of, refused }
 
 // Runs a scene on a machine that has the command, and files named catalog and stations.
 pub fn with_inputs(catalog: Str = example_catalog, stations: Str = example_stations, scene: fn()) {
@@ -67,11 +67,28 @@ test "bad input is refused, and nothing is written" with scenarios {
   })
 }
 
+test "an ID that's repeated is refused" with scenarios {
+  with_inputs(event_at(1, "12", ten_picks).repeat(2), () => {
+    expect run_command("{half_space_inputs} --out new")
+      == refused("catalog:12: an earlier event has the same ID")
+    expect files_in("new").all(file => file is none)
+  })
+}
+
 test "earlier results are never overwritten" with scenarios {
   with_inputs(() => {
     expect run_command("{half_space_inputs} --out new").exit_code == 0
     expect run_command("{half_space_inputs} --out new")
       == refused("new: the folder for the results isn't empty")
+  })
+}
+
+test "a folder that has any other file is refused too" with scenarios {
+  with_inputs(() => {
+    write_file("new/notes.txt", "An earlier run.\n")
+    expect run_command("{half_space_inputs} --out new")
+      == refused("new: the folder for the results isn't empty")
+    expect files_in("new").all(file => file is none)
   })
 }
 
@@ -98,6 +115,8 @@ test "a failure to save has its own exit code" with scenarios {
       exit_code: 3,
       stderr: "relocate: can't save the results: no/such: no such file or folder\n",
     }
+
+    expect files_in("no/such").all(file => file is none)
   })
 }
 

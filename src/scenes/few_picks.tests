@@ -45,3 +45,11 @@ test "two codes at one site count as one station, but each has its row" with sce
     expect rows[1].starts_with("RIDG,4,0,") and rows[8].starts_with("RID2,4,0,")
   })
 }
+
+test "longitudes that are 360 degrees apart are two sites" with scenarios {
+  picks: List<Text> = ["RIDG P 02.743", "RID2 P 02.743", "TRON P 03.323", "COSO P 07.239"]
+  with_inputs(event_at(1, "12", picks), "{example_stations}RID2 35.62 242.33\n", () => {
+    expect run_command("{coarse_inputs} --out new")
+      == CommandResult { stdout: "1 event: 1 relocated, 0 kept, 0 picks skipped\n" }
+  })
+}

@@ -2,8 +2,10 @@
 import server/scenarios { CommandResult, read_file, run_command }
 import ../main { with_inputs }
 import ../synthetic { every_station, hypocenter, picks_from }
-import ./inputs { half_space_inputs, synthetic_event, synthetic_stations }
-import ./outputs { lines_of }
+import ./inputs {
+  coarse_inputs, event_at, half_space_inputs, synthetic_event, synthetic_stations, ten_picks,
+}
+import ./outputs { lines_of, verdicts_in }
 
 test "summarizes each station, and lists each pick that was skipped" with scenarios {
   with_inputs(() => {
@@ -66,6 +68,14 @@ test "an event that's stopped early says so" with scenarios {
     row = lines_of("new/events.csv")[1]
     expect row.starts_with("ev1,relocated,1,")
       and row.ends_with(",it reached the limit on iterations,0")
+  })
+}
+
+test "picks with no station or no table are skipped, and add no warning" with scenarios {
+  with_inputs(event_at(1, "12", ten_picks + ["TEMP P 03.000", "COSO Pn 07.000"]), () => {
+    expect run_command("{coarse_inputs} --out new --max-iterations 1")
+      == CommandResult { stdout: "1 event: 1 relocated, 0 kept, 2 picks skipped\n" }
+    expect verdicts_in("new") == ["relocated: it reached the limit on iterations"]
   })
 }
 
